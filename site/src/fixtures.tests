@@ -1,0 +1,21 @@
+// Simple holes, on which a test's answers can be worked out by hand.
+import ./green { Green, tile_center }
+import ./shot { Hole }
+import ./swing { Swing, Swings }
+
+// An empty square. The tee is at (15,000, 75,000), and the cup is 60,000 to its right.
+pub fn open_hole() -> Hole {
+  Hole {
+    name: "Square",
+    green: Green { tiles: List.filled(81, :grass) },
+    tee: tile_center(1, 7),
+    cup: tile_center(7, 7),
+  }
+}
+
+// These go 30,000 to the right, 30,000 up and 30,000 down.
+pub const square_swings = Swings {
+  first: Swing { aim: 90, strength: 25 },
+  second: Swing { aim: 0, strength: 25 },
+  third: Swing { aim: 180, strength: 25 },
+}
