@@ -1,0 +1,45 @@
+// Replaying a list of swing numbers from the tee. Whether a hole is solved is decided here alone.
+import ./green { Point }
+import ./shot { Hole, Shot, hit }
+import ./swing { SwingNumber, Swings }
+
+pub const max_strokes = 6
+
+// All that's ever kept of the way that a hole was played.
+pub type Plan = List<SwingNumber> where it.size <= max_strokes
+
+// The strokes after which the ball is in the cup, or none if the plan doesn't get it there.
+pub spec fn sinks_after(hole: Hole, swings: Swings, from: Point, plan: [SwingNumber]) -> Int? {
+  claim if result is some(strokes) { 1 <= strokes <= plan.size }
+
+  shot = hit(hole, from, swings.get(try plan.first()))
+  if shot.is_holed { 1 } else { 1 + try sinks_after(hole, swings, shot.end, plan[1..]) }
+}
+
+// A shot for each number in a plan, as far as the one that drops.
+pub data Route { shots: List<Shot>, ball: Point, is_holed: Bool }
+
+// What the route scores, which is nothing at all unless it ends in the cup.
+pub fn Route.score(self) -> Int? {
+  if @is_holed { @shots.size } else { none }
+}
+
+pub fn replay(hole: Hole, swings: Swings, plan: [SwingNumber]) -> Route {
+  claim result.score() == sinks_after(hole, swings, hole.tee, plan)
+  claim result.is_holed or result.shots.size == plan.size
+  claim hole.green.is_open(result.ball)
+
+  var shots = List<Shot>(), ball = hole.tee
+  for played, number in plan {
+    invariant shots.size == played
+    invariant sinks_after(hole, swings, hole.tee, plan)
+      == sinks_after(hole, swings, ball, plan[played..]).map(rest => played + rest)
+
+    shot = hit(hole, ball, swings.get(number))
+    ball = shot.end
+    shots.push(shot)
+    if shot.is_holed { return Route { shots, ball, is_holed: true } }
+  }
+
+  Route { shots, ball, is_holed: false }
+}
