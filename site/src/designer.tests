@@ -1,0 +1,33 @@
+import ./course { last_course }
+
+fn expect_sound(course: Course) {
+  expect course.total_par() == 28
+  expect Set.of(course.holes.map(hole => hole.name)).size == 9
+  for index, hole in course.holes {
+    par = course.par(index)
+    expect shortest_plan(hole, course.designer_swings, hole.tee, 6)?.size == par
+    expect shortest_plan(hole, starting_swings, hole.tee, par) is none
+    expect hole.green.is_open(hole.cup) and not hole.green.is_sandy(hole.cup)
+    expect not hole.green.sand.is_empty()
+  }
+}
+
+test "every course can be designed, and has an honest par" {
+  set_time_limit(5m)
+  var fingerprint = 0
+  for number in 1..=last_course {
+    course = design(number)
+    expect_sound(course)
+    fingerprint += course.holes.sum(hole => hole.cup.x + hole.cup.y)
+  }
+
+  // If this changes, then so have the courses that people's saved rounds were played on.
+  expect fingerprint == 776_454_163
+}
+
+test "a course is refused if its swings don't finish it" {
+  course = design(1)
+  expect Course.checked(course.holes, course.designer_swings, course.designer_plans) is not none
+  expect Course.checked(course.holes, starting_swings, course.designer_plans) is none
+  expect Course.checked([], course.designer_swings, []) is none
+}
