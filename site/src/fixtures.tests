@@ -1,4 +1,5 @@
 // Simple holes, on which a test's answers can be worked out by hand.
+import ./course { Course }
 import ./green { Green, tile_center }
 import ./shot { Hole }
 import ./swing { Swing, Swings }
@@ -18,4 +19,10 @@ pub const square_swings = Swings {
   first: Swing { aim: 90, strength: 25 },
   second: Swing { aim: 0, strength: 25 },
   third: Swing { aim: 180, strength: 25 },
+}
+
+// Nine of the open hole, each with a par of 2.
+pub fn square_course() -> Course {
+  Course.checked(List.filled(9, open_hole()), square_swings, List.filled_by(9, _ => [1, 1]))
+    else panic("the square swings should finish it")
 }

@@ -1,6 +1,6 @@
 // Replaying a list of swing numbers from the tee. Whether a hole is solved is decided here alone.
 import ./green { Point }
-import ./shot { Hole, Shot, hit }
+import ./shot { Hole, Shot, cup_radius, hit }
 import ./swing { SwingNumber, Swings }
 
 pub const max_strokes = 6
@@ -28,6 +28,7 @@ pub fn replay(hole: Hole, swings: Swings, plan: [SwingNumber]) -> Route {
   claim result.score() == sinks_after(hole, swings, hole.tee, plan)
   claim result.is_holed or result.shots.size == plan.size
   claim hole.green.is_open(result.ball)
+  claim if result.is_holed { result.ball.is_within(cup_radius, hole.cup) }
 
   var shots = List<Shot>(), ball = hole.tee
   for played, number in plan {

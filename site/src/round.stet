@@ -1,0 +1,65 @@
+// A player's round: three swings, and a list of swing numbers for each hole. Nothing else is kept.
+// Where a ball lies, and whether its hole is solved, are always worked out from these.
+import json { Json }
+import ./course { Course, HoleIndex, hole_count }
+import ./route { Plan, max_strokes, replay, sinks_after }
+import ./swing { Swing, SwingNumber, Swings, starting_swings }
+
+pub data Round { swings: Swings, plans: List<Plan> } where plans.size == hole_count
+pub Round is Json
+
+pub fn Round.new() -> Round {
+  Round { swings: starting_swings, plans: List.filled_by(hole_count, _ => []) }
+}
+
+pub spec fn Round.strokes_on(self, course: Course, index: HoleIndex) -> Int? {
+  hole = course.holes[index]
+  sinks_after(hole, @swings, hole.tee, @plans[index])
+}
+
+spec fn differs_only_on(index: HoleIndex, after: Round, before: Round) -> Bool {
+  after.swings == before.swings
+    and every other in 0..hole_count { other == index or after.plans[other] == before.plans[other] }
+}
+
+// The lists stay as they are, even those that no longer work, so changing back restores them all.
+pub fn Round.adjust(edit self, number: SwingNumber, swing: Swing) {
+  claim @plans == old @plans
+  claim every other: SwingNumber {
+    @swings.get(other) == if other == number { swing } else { (old @swings).get(other) }
+  }
+
+  @swings.set(number, swing)
+}
+
+pub fn Round.can_play(self, course: Course, index: HoleIndex) -> Bool {
+  claim result == (@plans[index].size < max_strokes and @strokes_on(course, index) is none)
+
+  @plans[index].size < max_strokes
+    and not replay(course.holes[index], @swings, @plans[index]).is_holed
+}
+
+pub fn Round.play(edit self, course: Course, index: HoleIndex, number: SwingNumber) {
+  claim differs_only_on(index, self, old self)
+  claim if (old self).can_play(course, index) {
+    @plans[index] == (old @plans)[index] + [number]
+  } else {
+    @plans[index] == (old @plans)[index]
+  }
+
+  if @can_play(course, index) { @plans[index].push(number) }
+}
+
+// Takes back every stroke on a hole but the first `kept`.
+pub fn Round.rewind(edit self, index: HoleIndex, kept: Size) {
+  claim differs_only_on(index, self, old self)
+  claim @plans[index] == (old @plans)[index][..min(kept, (old @plans)[index].size)]
+
+  @plans[index].truncate(kept)
+}
+
+pub fn designers_round(course: Course) -> Round {
+  claim every index in 0..hole_count { result.strokes_on(course, index) == course.par(index) }
+
+  Round { swings: course.designer_swings, plans: course.designer_plans }
+}
