@@ -1,0 +1,29 @@
+.stage { display: grid; gap: 0.6rem; grid-template-columns: minmax(0, 1fr); align-content: start }
+
+header { display: flex; align-items: baseline; justify-content: space-between }
+h2 { font-size: 1.45rem }
+h2 small { margin-right: 0.3rem; color: var(--quiet); font: 600 0.95rem var(--font-sans) }
+.par { color: var(--quiet); font-weight: 600 }
+
+/* It has room for two lines, so that the buttons under it stay where they are. */
+.advice { display: grid; place-content: center; min-height: 2.7em; line-height: 1.35; text-align: center }
+.advice.solved { color: var(--gold); font: 600 1.1rem/1.2 var(--font-heading); min-height: 2.53rem }
+
+.plays { display: grid; grid-template-columns: repeat(3, 1fr); gap: 0.5rem }
+.play {
+  height: 2.9rem;
+  padding: 0;
+  border: 0;
+  background: var(--swing);
+  color: var(--ink);
+  font-weight: 700;
+  box-shadow: inset 0 -3px #0003;
+}
+.play:hover:enabled { filter: brightness(1.1) }
+.play:disabled { opacity: 0.25 }
+
+.record { display: flex; align-items: center; flex-wrap: wrap }
+.strokes { display: flex; gap: 0.25rem; margin: 0 auto 0 0; padding: 0; list-style: none }
+.strokes li { margin: 0 }
+.vacant { background: none; border: 1.5px dashed var(--line) }
+.spare { opacity: 0.4; text-decoration: line-through }

@@ -1,0 +1,49 @@
+// The hole that's being played, with its list of strokes and the buttons that add to it.
+import icons { Icon }
+import ./game
+import ./playing_green { PlayingGreen }
+import ./route { max_strokes }
+import ./swing { swing_numbers }
+import ./words
+
+pub view Stage() {
+  live par = game.course.par(game.hole_index)
+
+  <section class="stage" aria-label="This hole">
+    <header>
+      <h2><small>"Hole {game.hole_index + 1} "</small>{game.hole.name}</h2>
+      <p class="par">"Par {@par}"</p>
+    </header>
+    <PlayingGreen/>
+    <p class="advice" class.solved={game.route.is_holed} role="status">{words.advice(game.route, @par)}</p>
+    <div class="plays">
+      for number in swing_numbers {
+        <button class="play swing-{number}" disabled={not game.can_play} on.click={game.play(number)}>
+          "Play swing {number}"
+        </button>
+      }
+    </div>
+    <div class="record">
+      <Strokes/>
+      <button class="ghost small" disabled={game.plan.is_empty()} on.click={game.take_back()}>
+        <Icon name={icons.delete}/>"Take back"
+      </button>
+      <button class="ghost small" disabled={game.plan.is_empty()} on.click={game.restart_hole()}>
+        <Icon name={icons.rotate_ccw}/>"Restart"
+      </button>
+    </div>
+  </section>
+}
+
+view Strokes() {
+  <ol class="strokes" aria-label="Strokes on this hole">
+    for stroke in 0..max_strokes {
+      if game.plan.get(stroke) is some(number) {
+        is_spare = stroke >= game.route.shots.size
+        <li class="chip swing-{number}" class.spare={is_spare} title={if is_spare { "Not needed, since the ball has already dropped" }}>"{number}"</li>
+      } else {
+        <li class="chip vacant" aria-hidden="true"></li>
+      }
+    }
+  </ol>
+}
