@@ -45,4 +45,9 @@ h1 { margin-right: auto; font-size: 1.6rem; letter-spacing: 0 }
 h1 em { color: var(--gold); font-weight: 400 }
 h2 { font-family: var(--font-heading); letter-spacing: 0 }
 
-main { max-width: 34rem; margin: auto }
+main {
+  display: grid;
+  grid-template-columns: minmax(0, max(24rem, 100dvh - 17.5rem)) minmax(19rem, max(19rem, 100dvh * 0.75 - 13rem));
+  justify-content: center;
+  gap: 1rem 2rem;
+}

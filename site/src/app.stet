@@ -1,4 +1,5 @@
 import ./stage { Stage }
+import ./wall { Wall }
 
 view Page() {
   <div class="game dark">
@@ -7,6 +8,7 @@ view Page() {
     </header>
     <main>
       <Stage/>
+      <Wall/>
     </main>
   </div>
 }

@@ -1,13 +1,55 @@
 import test_tabs { css, open_tab }
+import ./player { miniature, play, solve_three, standing, strokes, totals }
 
 with test_tabs
 
-// With the starting swings, these finish the first hole of course 1.
 test "a hole is played by choosing swings, and takes no more once it's solved" {
   tab = open_tab("/")
   expect tab.texts(css(".stage h2, .stage .par")) == ["Hole 1 The Wedge", "Par 2"]
-  for number in [1, 1, 2, 2] { tab.click("Play swing {number}") }
-  expect tab.texts(css(".strokes li:not(.vacant)")) == ["1", "1", "2", "2"]
+  play(tab, 1, [1, 1, 2, 2])
+  expect strokes(tab) == "1 1 2 2"
   expect tab.is_visible("In the cup in 4: a double bogey.")
   expect tab.is_disabled("Play swing 1") and tab.count(css(".preview")) == 0
+}
+
+test "the total has only the solved holes" {
+  tab = open_tab("/")
+  expect totals(tab) == ["0 of 9", "0", "Even"]
+  solve_three(tab)
+  play(tab, 5, [3, 3])
+  expect totals(tab) == ["3 of 9", "12", "+5"]
+  expect tab.texts(css(".wall .mark")) == ["4", "3", "5"]
+  expect standing(tab, 2) == "Hole 2, par 2, solved in 3"
+  expect standing(tab, 4) == "Hole 4, par 3, not played"
+  expect standing(tab, 5) == "Hole 5, par 3, not solved"
+  expect tab.texts(css("{miniature(2)} .number")) == ["3", "2", "2"]
+}
+
+test "strokes can be taken back one at a time, or all at once" {
+  tab = open_tab("/")
+  expect tab.is_disabled("Take back") and tab.is_disabled("Restart")
+  solve_three(tab)
+  tab.click("Take back")
+  expect strokes(tab) == "3 1 1 1" and totals(tab) == ["2 of 9", "7", "+3"]
+  tab.click("Restart")
+  expect strokes(tab) == "" and totals(tab) == ["2 of 9", "7", "+3"]
+}
+
+test "a hole takes no seventh stroke" {
+  tab = open_tab("/")
+  play(tab, 1, [3, 3, 3, 3, 3, 3])
+  expect tab.is_visible("That's all 6 strokes. Take one back, or adjust a swing.")
+  expect tab.is_disabled("Play swing 2") and totals(tab) == ["0 of 9", "0", "Even"]
+}
+
+// Hole 5's tee is at (450, 450). Swing 3 rolls 720 to the left, so it comes 270 back off the wall.
+test "a stroke goes where its preview said, on the large green and on the wall" {
+  tab = open_tab("/")
+  play(tab, 5, [])
+  preview = tab.attribute(css(".preview.swing-3 polyline"), "points")
+  expect preview == "450,450 5.99,450 269.99,450"
+  tab.click(css(".preview.swing-3 .landing"))
+  expect tab.attribute(css(".stage .trail.swing-3"), "points") == preview
+  expect tab.attribute(css("{miniature(5)} .trail.swing-3"), "points") == preview
+  expect tab.attribute(css("{miniature(5)} .ball"), "transform") == "translate(269.99 450)"
 }

@@ -22,3 +22,5 @@ pub fn play(number: SwingNumber) { @round.play(@course, @hole_index, number) }
 pub fn take_back() { @round.rewind(@hole_index, max(@route.shots.size - 1, 0)) }
 
 pub fn restart_hole() { @round.rewind(@hole_index, 0) }
+
+pub fn go_to(index: HoleIndex) { @hole_index = index }

@@ -29,4 +29,5 @@ path { stroke-linejoin: round }
 }
 
 .ball { fill: white; pointer-events: none }
+.ball circle { scale: var(--ball-scale, 1) }
 .ball-shadow { fill: #0005 }

@@ -1,5 +1,7 @@
 // The sentences that describe how a round is going.
+import ./course { Course }
 import ./route { Route, max_strokes }
+import ./scorecard { Scorecard }
 
 pub fn advice(route: Route, par: Int) -> Text {
   if route.score() is some(strokes) { return verdict(strokes, par) }
@@ -24,4 +26,25 @@ table score_name(over_par: Int) -> Str {
   1    => "a bogey."
   2    => "a double bogey."
   else => "they all count."
+}
+
+pub fn standing(route: Route) -> Text {
+  if route.score() is some(strokes) { return "solved in {strokes}" }
+  if route.shots.is_empty() { "not played" } else { "not solved" }
+}
+
+pub fn to_par(over_par: Int) -> Text {
+  if over_par == 0 { "Even" } else if over_par > 0 { "+{over_par}" } else { "−{-over_par}" }
+}
+
+pub fn news(card: Scorecard, course: Course) -> Text {
+  if not card.is_complete() { return "Only solved holes count. Play them in any order." }
+  over_par = card.over_par(course)
+  challenge = match over_par.sign() {
+    1 => "Can you get down to {course.total_par()}?"
+    0 => "That matches the designer."
+    else => "You beat the designer by {-over_par}."
+  }
+
+  "All nine in {card.total} strokes! {challenge}"
 }

@@ -1,0 +1,64 @@
+.wall { display: grid; gap: 0.7rem; align-content: start }
+
+.totals { display: grid; grid-template-columns: repeat(3, 1fr); gap: 0.5rem; margin: 0; text-align: center }
+.totals div { display: grid }
+dt { color: var(--quiet); font-size: 0.8rem; font-weight: 600; letter-spacing: 0.06em; text-transform: uppercase }
+dd { margin: 0; font: 700 1.9rem/1.15 var(--font-heading) }
+dd small { color: var(--quiet); font-size: 1rem; font-weight: 400 }
+
+ol { display: grid; grid-template-columns: repeat(3, minmax(0, 1fr)); gap: 0.5rem; margin: 0; padding: 0; list-style: none }
+li { margin: 0 }
+
+.miniature {
+  --trail-width: 20;
+  --ball-scale: 2;
+  position: relative;
+  display: grid;
+  grid-template-columns: minmax(0, 1fr);
+  justify-items: stretch;
+  gap: 0.2rem;
+  width: 100%;
+  padding: 0.35rem 0.4rem 0.4rem;
+  border-radius: 0.7rem;
+  background: var(--rough);
+  color: var(--chalk);
+  transition: background 0.2s;
+}
+.miniature:hover { background: #1d3f2e }
+.miniature[aria-current] { box-shadow: 0 0 0 2px var(--chalk) }
+
+.heading { display: flex; align-items: baseline; gap: 0.4rem; padding-left: 0.15rem }
+.heading span { color: var(--quiet); font-size: 0.78rem }
+
+.picture { position: relative; opacity: 0.55; transition: opacity 0.2s }
+.solved .picture, [aria-current] .picture { opacity: 1 }
+.picture svg { display: block; width: 100%; height: auto; overflow: visible }
+.action { position: absolute; inset: 0; will-change: transform }
+
+.footing { display: flex; justify-content: center; gap: 2px; height: 1rem }
+.number {
+  flex: 0 1 1rem;
+  border-radius: 0.5rem;
+  background: var(--swing);
+  color: var(--ink);
+  font: 700 0.72rem/1rem var(--font-sans);
+  text-align: center;
+}
+.spare { opacity: 0.4; text-decoration: line-through }
+
+.mark {
+  position: absolute;
+  top: 0.35rem;
+  right: 0.4rem;
+  display: flex;
+  align-items: center;
+  gap: 0.1rem;
+  padding: 0 0.35rem;
+  border-radius: 1rem;
+  background: var(--gold);
+  color: var(--ink);
+  font: 700 0.82rem/1.25rem var(--font-sans);
+}
+
+.news { min-height: 2.7em; color: var(--quiet); line-height: 1.35; text-align: center }
+.news.complete { color: var(--gold); font: 600 1.15rem/1.3 var(--font-heading) }

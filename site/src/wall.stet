@@ -1,0 +1,56 @@
+// The wall of miniature greens, which is also the scorecard.
+import icons { Icon }
+import ./course { HoleIndex, hole_count }
+import ./drawing { view_box }
+import ./game
+import ./scenery { Ball, Flag, Ground, Trail }
+import ./words
+
+pub view Wall() {
+  <section class="wall" aria-label="The course">
+    <Totals/>
+    <ol>
+      for index in 0..hole_count { <li><Miniature index={index}/></li> }
+    </ol>
+    <p class="news" class.complete={game.card.is_complete()} role="status">{words.news(game.card, game.course)}</p>
+  </section>
+}
+
+view Totals() {
+  <dl class="totals">
+    <div><dt>"Solved"</dt><dd>"{game.card.solved}"<small>" of {hole_count}"</small></dd></div>
+    <div><dt>"Total"</dt><dd>"{game.card.total}"</dd></div>
+    <div><dt>"To par"</dt><dd>{words.to_par(game.card.over_par(game.course))}</dd></div>
+  </dl>
+}
+
+view Miniature(index: HoleIndex) {
+  live hole = game.course.holes[index]
+  live route = game.card.routes[index]
+  live plan = game.round.plans[index]
+  live par = game.course.par(index)
+
+  <button
+    class="plain miniature"
+    class.solved={@route.is_holed}
+    aria-label="Hole {index + 1}, par {@par}, {words.standing(@route)}"
+    aria-current={if index == game.hole_index { "true" }}
+    on.click={game.go_to(index)}
+  >
+    <span class="heading"><b>"{index + 1}"</b><span>"Par {@par}"</span></span>
+    <span class="picture">
+      <svg viewBox={view_box} aria-hidden="true"><Ground hole={@hole} picture={index + 1}/></svg>
+      <svg class="action" viewBox={view_box} aria-hidden="true">
+        for stroke, shot in @route.shots key stroke { <Trail shot={shot} number={@plan[stroke]}/> }
+        <Flag at={@hole.cup} is_solved={@route.is_holed}/>
+        if not @route.is_holed { <Ball at={@route.ball}/> }
+      </svg>
+    </span>
+    <span class="footing">
+      for stroke, number in @plan key stroke {
+        <span class="number swing-{number}" class.spare={stroke >= @route.shots.size}>"{number}"</span>
+      }
+    </span>
+    if @route.score() is some(strokes) { <span class="mark"><Icon name={icons.check}/>"{strokes}"</span> }
+  </button>
+}
