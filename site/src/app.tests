@@ -42,14 +42,13 @@ test "a hole takes no seventh stroke" {
   expect tab.is_disabled("Play swing 2") and totals(tab) == ["0 of 9", "0", "Even"]
 }
 
-// Hole 5's tee is at (450, 450). Swing 3 rolls 720 to the left, so it comes 270 back off the wall.
+// Hole 1's tee is at (350, 250). Swing 3 rolls 720 to the left, so it comes 370 back off the wall.
 test "a stroke goes where its preview said, on the large green and on the wall" {
   tab = open_tab("/")
-  play(tab, 5, [])
   preview = tab.attribute(css(".preview.swing-3 polyline"), "points")
-  expect preview == "450,450 5.99,450 269.99,450"
+  expect preview == "350,250 3.99,250 369.99,250"
   tab.click(css(".preview.swing-3 .landing"))
   expect tab.attribute(css(".stage .trail.swing-3"), "points") == preview
-  expect tab.attribute(css("{miniature(5)} .trail.swing-3"), "points") == preview
-  expect tab.attribute(css("{miniature(5)} .ball"), "transform") == "translate(269.99 450)"
+  expect tab.attribute(css("{miniature(1)} .trail.swing-3"), "points") == preview
+  expect tab.attribute(css("{miniature(1)} .ball"), "transform") == "translate(369.99 250)"
 }

@@ -7,13 +7,13 @@ import random { Rng }
 import ./course { Course, CourseNumber }
 import ./green { Green, Point, Sand, tile_center, tile_size, tiles_across }
 import ./layouts { Layout, layouts }
-import ./route { Plan, replay }
+import ./route { Plan, Route, replay }
 import ./search { shortest_plan }
 import ./shot { Hole, cup_radius }
 import ./swing { Swing, Swings, starting_swings, swing_numbers }
 
 const pars = [2, 2, 3, 3, 3, 4, 3, 4, 4]
-const tries_per_layout = 150
+const tries_per_layout = 300
 const min_hole_length = 4 * tile_size
 const tee_and_cup_clearance = cup_radius + 1600
 
@@ -66,7 +66,9 @@ fn design_hole(edit rng: Rng, layout: Layout, swings: Swings, par: Int) -> (Hole
     if plan.all(number => number == plan[0]) { continue }
 
     var hole = Hole { name: layout.name, green, tee, cup: nowhere }
-    hole.cup = replay(hole, swings, plan).ball
+    route = replay(hole, swings, plan)
+    if par > 2 and not goes_through_sand(route, green) { continue }
+    hole.cup = route.ball
     if is_well_placed(hole) and is_worth_its_par(hole, swings, plan) { return (hole, plan) }
   }
 
@@ -93,6 +95,10 @@ fn pick_grass(edit rng: Rng, green: Green) -> Point {
     point = tile_center(rng.below(tiles_across), rng.below(tiles_across))
     if green.tile_at(point) == :grass { return point }
   }
+}
+
+fn goes_through_sand(route: Route, green: Green) -> Bool {
+  route.shots.any(shot => shot.path.any(point => green.is_sandy(point.at)))
 }
 
 fn is_well_placed(hole: Hole) -> Bool {

@@ -9,6 +9,13 @@ fn expect_sound(course: Course) {
     expect shortest_plan(hole, starting_swings, hole.tee, par) is none
     expect hole.green.is_open(hole.cup) and not hole.green.is_sandy(hole.cup)
     expect not hole.green.sand.is_empty()
+
+    // Past the opening holes, the sand is part of the designer's solution.
+    swept = Hole { ..hole, green: Green { tiles: hole.green.tiles } }
+    if par > 2 {
+      expect replay(swept, course.designer_swings, course.designer_plans[index])
+        != replay(hole, course.designer_swings, course.designer_plans[index])
+    }
   }
 }
 
@@ -22,7 +29,7 @@ test "every course can be designed, and has an honest par" {
   }
 
   // If this changes, then so have the courses that people's saved rounds were played on.
-  expect fingerprint == 776_454_163
+  expect fingerprint == 777_970_687
 }
 
 test "a course is refused if its swings don't finish it" {

@@ -11,7 +11,9 @@ pub view PlayingGreen() {
     <svg viewBox={view_box} aria-hidden="true"><Ground hole={game.hole} picture={0}/></svg>
     <svg class="action" viewBox={view_box} role="img" aria-label="The green">
       <g class="played">
-        for stroke, shot in game.route.shots key stroke { <Trail shot={shot} number={game.plan[stroke]}/> }
+        for stroke, shot in game.route.shots key stroke {
+          <Trail shot={shot} number={game.plan[stroke]}/>
+        }
       </g>
       <Flag at={game.hole.cup} is_solved={game.route.is_holed}/>
       if game.can_play {
@@ -27,7 +29,12 @@ view Preview(number: SwingNumber) {
 
   <g class="preview swing-{number}" class.drops={@shot.is_holed}>
     <polyline points={trail(@shot)}/>
-    <g class="landing" transform={moved_to(if @shot.is_holed { game.hole.cup } else { @shot.end })} role="presentation" on.click={game.play(number)}>
+    <g
+      class="landing"
+      transform={moved_to(if @shot.is_holed { game.hole.cup } else { @shot.end })}
+      role="presentation"
+      on.click={game.play(number)}
+    >
       <circle class="halo" r="48"/>
       <circle class="marker" r="25"/>
       <text y="11">"{number}"</text>

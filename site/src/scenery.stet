@@ -9,7 +9,10 @@ pub view Ground(hole: Hole, picture: Int) {
   live outline = open_ground(hole.green)
 
   for i, shrub in shrubs(hole.green) key i {
-    <g class="shrub" transform="translate({shrub.x} {shrub.y}) rotate({shrub.x * 7}) scale({F64(shrub.size) / 30.0})">
+    <g
+      class="shrub"
+      transform="translate({shrub.x} {shrub.y}) rotate({shrub.x * 7}) scale({F64(shrub.size) / 30.0})"
+    >
       <circle cx="-12" cy="8" r="20"/>
       <circle cx="14" cy="9" r="17"/>
       <circle cx="1" cy="-9" r="21"/>

@@ -15,10 +15,16 @@ pub view Stage() {
       <p class="par">"Par {@par}"</p>
     </header>
     <PlayingGreen/>
-    <p class="advice" class.solved={game.route.is_holed} role="status">{words.advice(game.route, @par)}</p>
+    <p class="advice" class.solved={game.route.is_holed} role="status">
+      {words.advice(game.route, @par)}
+    </p>
     <div class="plays">
       for number in swing_numbers {
-        <button class="play swing-{number}" disabled={not game.can_play} on.click={game.play(number)}>
+        <button
+          class="play swing-{number}"
+          disabled={not game.can_play}
+          on.click={game.play(number)}
+        >
           "Play swing {number}"
         </button>
       }
@@ -40,7 +46,13 @@ view Strokes() {
     for stroke in 0..max_strokes {
       if game.plan.get(stroke) is some(number) {
         is_spare = stroke >= game.route.shots.size
-        <li class="chip swing-{number}" class.spare={is_spare} title={if is_spare { "Not needed, since the ball has already dropped" }}>"{number}"</li>
+        <li
+          class="chip swing-{number}"
+          class.spare={is_spare}
+          title={if is_spare { "Not needed, since the ball has already dropped" }}
+        >
+          "{number}"
+        </li>
       } else {
         <li class="chip vacant" aria-hidden="true"></li>
       }

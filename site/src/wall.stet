@@ -12,7 +12,9 @@ pub view Wall() {
     <ol>
       for index in 0..hole_count { <li><Miniature index={index}/></li> }
     </ol>
-    <p class="news" class.complete={game.card.is_complete()} role="status">{words.news(game.card, game.course)}</p>
+    <p class="news" class.complete={game.card.is_complete()} role="status">
+      {words.news(game.card, game.course)}
+    </p>
   </section>
 }
 
@@ -48,9 +50,13 @@ view Miniature(index: HoleIndex) {
     </span>
     <span class="footing">
       for stroke, number in @plan key stroke {
-        <span class="number swing-{number}" class.spare={stroke >= @route.shots.size}>"{number}"</span>
+        <span class="number swing-{number}" class.spare={stroke >= @route.shots.size}>
+          "{number}"
+        </span>
       }
     </span>
-    if @route.score() is some(strokes) { <span class="mark"><Icon name={icons.check}/>"{strokes}"</span> }
+    if @route.score() is some(strokes) {
+      <span class="mark"><Icon name={icons.check}/>"{strokes}"</span>
+    }
   </button>
 }
