@@ -45,9 +45,15 @@ h1 { margin-right: auto; font-size: 1.6rem; letter-spacing: 0 }
 h1 em { color: var(--gold); font-weight: 400 }
 h2 { font-family: var(--font-heading); letter-spacing: 0 }
 
+/* The green and the wall are as large as the window's height allows. */
 main {
   display: grid;
-  grid-template-columns: minmax(0, max(24rem, 100dvh - 17.5rem)) minmax(19rem, max(19rem, 100dvh * 0.75 - 13rem));
+  grid-template:
+    "bag stage wall"
+    / 17rem minmax(0, max(24rem, 100dvh - 17.5rem)) clamp(19rem, 75dvh - 13rem, 30vw);
   justify-content: center;
-  gap: 1rem 2rem;
+  gap: 1rem 1.75rem;
 }
+.bag { grid-area: bag }
+.stage { grid-area: stage }
+.wall { grid-area: wall }

@@ -1,3 +1,4 @@
+import ./bag { Bag }
 import ./stage { Stage }
 import ./wall { Wall }
 
@@ -8,6 +9,7 @@ view Page() {
     </header>
     <main>
       <Stage/>
+      <Bag/>
       <Wall/>
     </main>
   </div>

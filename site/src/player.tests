@@ -21,3 +21,11 @@ pub fn strokes(tab: BrowserTab) -> Text { tab.texts(css(".strokes li:not(.vacant
 pub fn totals(tab: BrowserTab) -> List<Text> { tab.texts(css(".totals dd")) }
 
 pub fn standing(tab: BrowserTab, hole: Int) -> Text { tab.name_of(css(miniature(hole))) }
+
+pub fn set_swing(tab: BrowserTab, number: Int, aim: Int, strength: Int) {
+  tab.click("Adjust swing {number}")
+  tab.type("Aim", "{aim}")
+  tab.type("Strength", "{strength}")
+}
+
+pub fn swings(tab: BrowserTab) -> List<Text> { tab.texts(css(".choice span")) }

@@ -23,13 +23,19 @@ spec fn differs_only_on(index: HoleIndex, after: Round, before: Round) -> Bool {
 }
 
 // The lists stay as they are, even those that no longer work, so changing back restores them all.
-pub fn Round.adjust(edit self, number: SwingNumber, swing: Swing) {
-  claim @plans == old @plans
+pub fn Round.with_swing(self, number: SwingNumber, swing: Swing) -> Round {
+  claim result.plans == @plans
   claim every other: SwingNumber {
-    @swings.get(other) == if other == number { swing } else { (old @swings).get(other) }
+    result.swings.get(other) == if other == number { swing } else { @swings.get(other) }
   }
 
-  @swings.set(number, swing)
+  var swings = @swings
+  swings.set(number, swing)
+  Round { swings, plans: @plans }
+}
+
+pub fn Round.holes_using(self, number: SwingNumber) -> List<Int> {
+  List.filled_by(hole_count, index => index).filter(index => @plans[index].has(number))
 }
 
 pub fn Round.can_play(self, course: Course, index: HoleIndex) -> Bool {

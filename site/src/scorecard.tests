@@ -19,14 +19,14 @@ expect figures(mixed_round()) == (3, 8, 2)
 
 test "changing a swing drops the holes that it breaks, and changing it back restores them" {
   var round = mixed_round()
-  round.adjust(3, Swing { aim: 180, strength: 10 })
+  round = round.with_swing(3, Swing { aim: 180, strength: 10 })
   expect figures(round) == (2, 4, 0)
-  round.adjust(3, square_swings.third)
+  round = round.with_swing(3, square_swings.third)
   expect figures(round) == (3, 8, 2)
 }
 
 test "a stronger swing can finish a hole sooner than its list does" {
   var round = mixed_round()
-  round.adjust(1, Swing { aim: 90, strength: 50 })
+  round = round.with_swing(1, Swing { aim: 90, strength: 50 })
   expect Scorecard(square_course(), round).routes[0].score() == 1
 }

@@ -34,7 +34,7 @@ pub view Stage() {
       <button class="ghost small" disabled={game.plan.is_empty()} on.click={game.take_back()}>
         <Icon name={icons.delete}/>"Take back"
       </button>
-      <button class="ghost small" disabled={game.plan.is_empty()} on.click={game.restart_hole()}>
+      <button class="ghost small" disabled={game.plan.is_empty()} on.click={game.rewind(0)}>
         <Icon name={icons.rotate_ccw}/>"Restart"
       </button>
     </div>

@@ -31,7 +31,7 @@ li { margin: 0 }
 .heading span { color: var(--quiet); font-size: 0.78rem }
 
 .picture { position: relative; opacity: 0.55; transition: opacity 0.2s }
-.solved .picture, [aria-current] .picture { opacity: 1 }
+.solved .picture, .lost .picture, [aria-current] .picture { opacity: 1 }
 .picture svg { display: block; width: 100%; height: auto; overflow: visible }
 .action { position: absolute; inset: 0; will-change: transform }
 
@@ -60,5 +60,9 @@ li { margin: 0 }
   font: 700 0.82rem/1.25rem var(--font-sans);
 }
 
+.lost, .lost:hover { background: #4a1f1c }
+.lost .mark { background: var(--alarm) }
+
 .news { min-height: 2.7em; color: var(--quiet); line-height: 1.35; text-align: center }
 .news.complete { color: var(--gold); font: 600 1.15rem/1.3 var(--font-heading) }
+.news.losses { color: var(--alarm); font-weight: 600 }

@@ -12,8 +12,13 @@ pub view Wall() {
     <ol>
       for index in 0..hole_count { <li><Miniature index={index}/></li> }
     </ol>
-    <p class="news" class.complete={game.card.is_complete()} role="status">
-      {words.news(game.card, game.course)}
+    <p
+      class="news"
+      class.losses={not game.lost_holes.is_empty()}
+      class.complete={game.card.is_complete()}
+      role="status"
+    >
+      {words.news(game.card, game.course, game.lost_holes)}
     </p>
   </section>
 }
@@ -31,11 +36,13 @@ view Miniature(index: HoleIndex) {
   live route = game.card.routes[index]
   live plan = game.round.plans[index]
   live par = game.course.par(index)
+  live is_lost = game.lost_holes.has(index)
 
   <button
     class="plain miniature"
     class.solved={@route.is_holed}
-    aria-label="Hole {index + 1}, par {@par}, {words.standing(@route)}"
+    class.lost={@is_lost}
+    aria-label="Hole {index + 1}, par {@par}, {words.standing(@route, @is_lost)}"
     aria-current={if index == game.hole_index { "true" }}
     on.click={game.go_to(index)}
   >
@@ -58,5 +65,6 @@ view Miniature(index: HoleIndex) {
     if @route.score() is some(strokes) {
       <span class="mark"><Icon name={icons.check}/>"{strokes}"</span>
     }
+    if @is_lost { <span class="mark"><Icon name={icons.x}/>"Lost"</span> }
   </button>
 }

@@ -28,8 +28,9 @@ table score_name(over_par: Int) -> Str {
   else => "they all count."
 }
 
-pub fn standing(route: Route) -> Text {
+pub fn standing(route: Route, is_lost: Bool) -> Text {
   if route.score() is some(strokes) { return "solved in {strokes}" }
+  if is_lost { return "no longer solved" }
   if route.shots.is_empty() { "not played" } else { "not solved" }
 }
 
@@ -37,7 +38,11 @@ pub fn to_par(over_par: Int) -> Text {
   if over_par == 0 { "Even" } else if over_par > 0 { "+{over_par}" } else { "−{-over_par}" }
 }
 
-pub fn news(card: Scorecard, course: Course) -> Text {
+pub fn news(card: Scorecard, course: Course, lost_holes: [Int]) -> Text {
+  if not lost_holes.is_empty() {
+    return "Lost {holes(lost_holes)}. {card.solved.with_noun("hole is", "holes are")} still solved."
+  }
+
   if not card.is_complete() { return "Only solved holes count. Play them in any order." }
   over_par = card.over_par(course)
   challenge = match over_par.sign() {
@@ -47,4 +52,19 @@ pub fn news(card: Scorecard, course: Course) -> Text {
   }
 
   "All nine in {card.total} strokes! {challenge}"
+}
+
+pub fn usage(indexes: [Int]) -> Text {
+  if indexes.is_empty() { "Not used yet, so shape it freely." } else { "Used on {holes(indexes)}." }
+}
+
+// Names some holes, as in "holes 1, 4 and 7".
+fn holes(indexes: [Int]) -> Text {
+  numbers = indexes.map(index => "{index + 1}")
+  last = numbers.size - 1
+  if last == 0 {
+    "hole {numbers[0]}"
+  } else {
+    "holes {numbers[..last].join(", ")} and {numbers[last]}"
+  }
 }

@@ -9,7 +9,7 @@ expect verdict(4, 3) == "In the cup in 4: a bogey."
 
 expect [-3, 0, 2].map(to_par) == ["−3", "Even", "+2"]
 
-fn news_of(round: Round) -> Text { news(Scorecard(square_course(), round), square_course()) }
+fn news_of(round: Round) -> Text { news(Scorecard(square_course(), round), square_course(), []) }
 
 test "a finished round is compared with the designer's" {
   var round = designers_round(square_course())
@@ -19,3 +19,6 @@ test "a finished round is compared with the designer's" {
   round.swings.first.strength = 50
   expect news_of(round) == "All nine in 11 strokes! You beat the designer by 7."
 }
+
+expect holes([2]) == "hole 3"
+expect holes([0, 3, 6]) == "holes 1, 4 and 7"

@@ -1,0 +1,24 @@
+.bag { display: grid; grid-template-columns: minmax(0, 1fr); gap: 0.7rem; align-content: start }
+
+.choices { display: grid; grid-template-columns: repeat(3, 1fr); gap: 0.4rem }
+.choice {
+  display: grid;
+  justify-content: stretch;
+  justify-items: center;
+  gap: 0;
+  padding: 0.4rem 0;
+  border-radius: 0.6rem;
+  background: var(--rough);
+  color: var(--chalk);
+  font-variant-numeric: tabular-nums;
+}
+.choice:hover { background: #1d3f2e }
+.choice b { color: var(--swing) }
+.choice span { font-size: 0.82rem }
+.choice[aria-pressed="true"] { box-shadow: 0 0 0 2px var(--swing) }
+
+.usage { color: var(--quiet); font-size: 0.85rem; text-align: center }
+
+.sliders { display: grid; grid-template-columns: auto minmax(0, 1fr) 2.2rem; align-items: center; gap: 0.4rem 0.6rem }
+.sliders input { width: 100%; accent-color: var(--swing); --primary: var(--swing) }
+.reading { font-variant-numeric: tabular-nums; font-weight: 600; text-align: right }
