@@ -1,4 +1,5 @@
 // The three swings, and the controls that adjust one of them.
+import ./dial { Dial }
 import ./game
 import ./swing { Swing, SwingNumber, max_strength, min_strength, swing_numbers }
 import ./words
@@ -9,6 +10,7 @@ pub view Bag() {
       for number in swing_numbers { <Choice number={number}/> }
     </div>
     <p class="usage">{words.usage(game.round.holes_using(game.selected))}</p>
+    <Dial/>
     <Sliders swing={game.selected_swing}/>
   </section>
 }

@@ -2,13 +2,21 @@
 import ./green { Corner, Green, Point, tile_size, tiles_across }
 import ./shot { Shot }
 
-pub const margin = 45.0
+const margin = 45.0
 pub const picture_size = 100.0 * F64(tiles_across) + 2.0 * margin
 pub const view_box = "{-margin} {-margin} {picture_size} {picture_size}"
 
 pub fn drawn(length: Int) -> F64 { F64(length) * 100.0 / F64(tile_size) }
 
 pub fn moved_to(point: Point) -> Text { "translate({drawn(point.x)} {drawn(point.y)})" }
+
+// How far across and down the picture a point is, as percentages.
+pub fn percentages(point: Point) -> (F64, F64) {
+  (
+    (drawn(point.x) + margin) * 100.0 / picture_size,
+    (drawn(point.y) + margin) * 100.0 / picture_size,
+  )
+}
 
 // The points of a polyline.
 pub fn trail(shot: Shot) -> Text {

@@ -21,5 +21,9 @@ svg { display: block; width: 100%; overflow: visible }
 .landing:hover .halo { fill: #fff3 }
 .drops .halo { stroke: var(--gold); stroke-width: 7; animation: beckon 0.7s ease-in-out infinite alternate }
 
+.ring { width: 62%; aspect-ratio: 1; border: 2px solid var(--swing); border-radius: 50%; transition: width 0.15s }
+:global(.grip):hover .ring { width: 85%; background: #fff2 }
+.arrow { fill: none; stroke: white; stroke-opacity: 0.6; stroke-width: 6; stroke-linecap: round; stroke-linejoin: round }
+
 @keyframes beckon { to { scale: 1.25; opacity: 0.5 } }
 @media (prefers-reduced-motion: reduce) { .drops .halo { animation: none } }

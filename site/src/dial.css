@@ -1,0 +1,9 @@
+.dial { position: relative; width: 100%; max-width: 17rem; margin: auto }
+svg { display: block; width: 100% }
+
+.face { fill: var(--rough) }
+.ring, .tick { fill: none; stroke: var(--line); stroke-width: 0.7 }
+.hand { stroke: var(--swing); stroke-width: 3.5; stroke-linecap: round }
+.hub { fill: white }
+
+.selected { box-shadow: 0 0 0 2px var(--ink), 0 0 0 4px var(--swing) }

@@ -1,0 +1,12 @@
+.grip {
+  position: absolute;
+  display: grid;
+  place-items: center;
+  aspect-ratio: 1;
+  translate: -50% -50%;
+  border-radius: 50%;
+  cursor: grab;
+  touch-action: none;
+  user-select: none;
+}
+.grip:active { cursor: grabbing }

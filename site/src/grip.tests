@@ -1,0 +1,85 @@
+import test_tabs { BrowserTab, css, open_tab, role }
+import ./player { play, solve_three, strokes, swings, totals }
+
+with test_tabs
+
+const untouched: List<Text> = ["30° · 30", "150° · 45", "270° · 60"]
+
+fn open_game() -> BrowserTab {
+  tab = open_tab("/")
+  tab.resize(1280, 800)
+  tab
+}
+
+fn grab(tab: BrowserTab, grip: Str) {
+  tab.hover(css(grip))
+  tab.pointer_down()
+}
+
+fn move_on_dial(tab: BrowserTab, x: F64, y: F64) { tab.point_at(css(".dial svg"), x, y) }
+fn move_on_green(tab: BrowserTab, x: F64, y: F64) { tab.point_at(role(:img, "The green"), x, y) }
+
+test "dragging a hand of the dial changes its swing, and the wall follows at once" {
+  tab = open_game()
+  solve_three(tab)
+  grab(tab, ".dial .grip.swing-3")
+  move_on_dial(tab, -30.0, 40.0)
+  expect totals(tab)[0] == "1 of 9"
+  tab.pointer_up()
+  move_on_dial(tab, 70.0, 0.0)
+  expect swings(tab) == ["30° · 30", "150° · 45", "217° · 50"]
+}
+
+test "dragging from the ball to the cup invents a swing that sinks it" {
+  tab = open_game()
+  grab(tab, ".stage .grip")
+  move_on_green(tab, 681.0, 824.0)
+  tab.pointer_up()
+  expect swings(tab)[0] == "150° · 55" and strokes(tab) == ""
+  expect tab.count(css(".preview.swing-1.drops")) == 1 and tab.count(css(".arrow")) == 0
+  tab.click("Play swing 1")
+  expect tab.is_visible("A hole in one!")
+}
+
+test "a drag from the ball carries on while the change moves that ball, even into the cup" {
+  tab = open_game()
+  play(tab, 1, [3])
+  tab.click("Adjust swing 3")
+
+  // The ball lies at (370, 250).
+  grab(tab, ".stage .grip")
+  move_on_green(tab, 701.0, 824.0)
+  expect totals(tab)[0] == "1 of 9"
+  move_on_green(tab, 370.0, 490.0)
+  tab.pointer_up()
+  expect swings(tab)[2] == "180° · 20" and totals(tab)[0] == "0 of 9"
+}
+
+test "a click on the ball or the dial changes no swing" {
+  tab = open_game()
+  tab.click(css(".stage .grip"))
+  tab.click(css(".dial .grip.swing-2"))
+  expect swings(tab) == untouched and tab.attribute("Adjust swing 2", "aria-pressed") == "true"
+}
+
+test "Escape abandons a drag" {
+  tab = open_game()
+  grab(tab, ".dial .grip.swing-1")
+  move_on_dial(tab, 80.0, 0.0)
+  expect swings(tab)[0] == "90° · 80"
+  tab.press("escape")
+  move_on_dial(tab, 60.0, 0.0)
+  tab.pointer_up()
+  expect swings(tab) == untouched
+}
+
+test "a touch that's interrupted changes nothing, and a second finger can't steal it" {
+  tab = open_game()
+  tab.finger_down(css(".dial .grip.swing-1"), 17.0, 17.0)
+  tab.finger_move(css(".dial svg"), 0.0, -80.0)
+  tab.finger_down(css(".dial .grip.swing-2"), 17.0, 17.0, finger: 2)
+  tab.finger_move(css(".dial svg"), 0.0, 90.0, finger: 2)
+  expect swings(tab)[0] != untouched[0] and swings(tab)[1] == untouched[1]
+  tab.cancel_touch()
+  expect swings(tab) == untouched
+}
