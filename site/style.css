@@ -40,9 +40,6 @@ body { background: var(--ink); color: var(--chalk) }
 }
 
 .game { max-width: 100rem; margin: auto; padding: 0 1.5rem 1rem; color: var(--chalk); background: none }
-.masthead { display: flex; align-items: center; gap: 0.5rem; min-height: 3.75rem }
-h1 { margin-right: auto; font-size: 1.6rem; letter-spacing: 0 }
-h1 em { color: var(--gold); font-weight: 400 }
 h2 { font-family: var(--font-heading); letter-spacing: 0 }
 
 /* The green and the wall are as large as the window's height allows. */

@@ -1,13 +1,12 @@
 import ./bag { Bag }
 import ./grip
+import ./masthead { Masthead }
 import ./stage { Stage }
 import ./wall { Wall }
 
 view Page() {
   <div class="game dark" on.keydown.escape={grip.cancel()}>
-    <header class="masthead">
-      <h1>"Three Strokes " <em>"for"</em> " Nine Holes"</h1>
-    </header>
+    <Masthead/>
     <main>
       <Stage/>
       <Bag/>

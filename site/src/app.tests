@@ -52,3 +52,11 @@ test "a stroke goes where its preview said, on the large green and on the wall" 
   expect tab.attribute(css("{miniature(1)} .trail.swing-3"), "points") == preview
   expect tab.attribute(css("{miniature(1)} .ball"), "transform") == "translate(369.99 250)"
 }
+
+test "a solved hole offers the next one that isn't" {
+  tab = open_tab("/")
+  play(tab, 2, [3, 2, 2])
+  play(tab, 1, [1, 1, 2, 2])
+  tab.click("On to hole 3")
+  expect tab.texts(css(".stage h2")) == ["Hole 3 The Hammer"] and tab.count(css(".onward")) == 0
+}

@@ -1,12 +1,12 @@
 // The state of the game, and everything that a player can do to it.
 import ./course { HoleIndex, hole_count }
 import ./designer { design }
+import ./locker
 import ./round { Round }
 import ./route { Plan }
 import ./scorecard { Scorecard }
 import ./swing { Swing, SwingNumber, swing_numbers }
 
-var kept = Round()
 pub var hole_index: HoleIndex = 0
 
 // The swing that the controls adjust, and what it's being changed to while a gesture is under way.
@@ -16,7 +16,8 @@ var draft: Swing? = none
 // The list that was last seen to finish each hole. It's only for pointing out what a change broke.
 var once_solved = Map<Int, Plan>()
 
-pub live course = design(1)
+pub live course = design(locker.course_number)
+live kept = locker.round
 pub live round = if @draft is some(swing) { @kept.with_swing(@selected, swing) } else { @kept }
 pub live card = Scorecard(@course, @round)
 live kept_card = Scorecard(@course, @kept)
@@ -29,18 +30,36 @@ pub live route = @card.routes[@hole_index]
 pub live can_play = @round.can_play(@course, @hole_index)
 pub live selected_swing = @round.swings.get(@selected)
 
+task open_course {
+  restart on locker.course_number
+
+  @draft = none
+  @once_solved = Map()
+  @hole_index = next_unsolved(from: 0) else 0
+}
+
+// The first hole that isn't solved, going round the course from this one.
+pub fn next_unsolved(from: Int) -> HoleIndex? {
+  for step in 0..hole_count {
+    index = (from + step) % hole_count
+    if not @card.routes[index].is_holed { return index }
+  }
+
+  none
+}
+
 fn is_lost(index: HoleIndex) -> Bool {
   not @card.routes[index].is_holed
     and (@kept_card.routes[index].is_holed or @once_solved.get(index) == @round.plans[index])
 }
 
 // Every change to the round ends up here.
-fn keep(take changed: Round) {
+fn keep(changed: Round) {
   for index, old_route in @kept_card.routes {
     if old_route.is_holed { @once_solved[index] = @kept.plans[index] }
   }
 
-  @kept = changed
+  locker.save(changed)
   @draft = none
 }
 

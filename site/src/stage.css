@@ -6,8 +6,10 @@ h2 small { margin-right: 0.3rem; color: var(--quiet); font: 600 0.95rem var(--fo
 .par { color: var(--quiet); font-weight: 600 }
 
 /* It has room for two lines, so that the buttons under it stay where they are. */
-.advice { display: grid; place-content: center; min-height: 2.7em; line-height: 1.35; text-align: center }
-.advice.solved { color: var(--gold); font: 600 1.1rem/1.2 var(--font-heading); min-height: 2.53rem }
+.advice { display: flex; align-items: center; justify-content: center; gap: 0.9rem; height: 2.6rem }
+.advice p { line-height: 1.3; text-align: center }
+.advice.solved p { color: var(--gold); font: 600 1.15rem/1.1 var(--font-heading) }
+.onward { flex: none; border: 0; background: var(--gold); color: var(--ink); font-weight: 700 }
 
 .plays { display: grid; grid-template-columns: repeat(3, 1fr); gap: 0.5rem }
 .play {

@@ -15,9 +15,7 @@ pub view Stage() {
       <p class="par">"Par {@par}"</p>
     </header>
     <PlayingGreen/>
-    <p class="advice" class.solved={game.route.is_holed} role="status">
-      {words.advice(game.route, @par)}
-    </p>
+    <Advice par={@par}/>
     <div class="plays">
       for number in swing_numbers {
         <button
@@ -39,6 +37,17 @@ pub view Stage() {
       </button>
     </div>
   </section>
+}
+
+view Advice(par: Int) {
+  <div class="advice" class.solved={game.route.is_holed}>
+    <p role="status">{words.advice(game.route, par)}</p>
+    if game.route.is_holed and game.next_unsolved(from: game.hole_index) is some(next) {
+      <button class="onward small" on.click={game.go_to(next)}>
+        "On to hole {next + 1}"<Icon name={icons.arrow_right}/>
+      </button>
+    }
+  </div>
 }
 
 view Strokes() {

@@ -1,0 +1,39 @@
+// Which course is open, and the rounds that this browser has saved.
+import json { Json }
+import router
+import storage
+import ./course { CourseNumber }
+import ./round { Round }
+
+data Locker { rounds: Map<CourseNumber, Round> = Map(), last_played: CourseNumber = 1 }
+Locker is Json
+
+// This counts the times that another tab has changed what's saved.
+pub var outside_changes = 0
+
+live locker = storage.slot("rounds", Locker {}, on.outside_change: @outside_changes += 1)
+
+// It's read once, so that playing in one tab doesn't move another to a different course.
+var default_course: CourseNumber = @locker.value.last_played
+
+pub live course_number: CourseNumber = course_in_address() else @default_course
+pub live round = @locker.value.rounds.get(@course_number) else Round()
+
+fn course_in_address() -> CourseNumber? {
+  CourseNumber.of(try (try router.query("course")).to_int())
+}
+
+// The address always names the course, so that it can be sent to a friend.
+task name_course_in_address {
+  run while course_in_address() is none
+
+  router.replace("?course={@course_number}")
+}
+
+pub fn save(changed: Round) {
+  number = copy @course_number
+  @locker.change(it => {
+    it.rounds[number] = changed
+    it.last_played = number
+  })
+}

@@ -1,0 +1,69 @@
+import test_tabs { css, open_tab }
+import ./player { play, set_swing, solve_three, strokes, swings, totals }
+
+with test_tabs
+
+test "a round is still there after a reload, which opens its first unsolved hole" {
+  tab = open_tab("/")
+  solve_three(tab)
+  set_swing(tab, 3, 90, 5)
+  tab.reload()
+  expect totals(tab) == ["1 of 9", "4", "+2"] and swings(tab)[2] == "90° · 5"
+  expect tab.texts(css(".stage h2")) == ["Hole 2 The Gate"] and strokes(tab) == "3 2 2"
+}
+
+test "only swings and lists of swing numbers are saved" {
+  tab = open_tab("/")
+  play(tab, 2, [3, 2, 2])
+  saved = tab.stored(:local, "rounds") else ""
+  expect saved
+    == `{"rounds":[[1,{"swings":{"first":{"aim":30,"strength":30},`
+      + `"second":{"aim":150,"strength":45},"third":{"aim":270,"strength":60}},`
+      + `"plans":[[],[3,2,2],[],[],[],[],[],[],[]]}]],"last_played":1}`
+
+  // A saved list is replayed, and not trusted.
+  tab.store(:local, "rounds", saved.replace("[3,2,2]", "[3,2,1]"))
+  expect totals(tab) == ["0 of 9", "0", "Even"]
+}
+
+test "each course has its own address and its own round" {
+  tab = open_tab("/")
+  expect tab.address() == "/?course=1" and tab.is_disabled("Previous course")
+  solve_three(tab)
+  tab.click("Next course")
+  expect tab.address() == "/?course=2" and tab.is_visible("Course 2")
+  expect totals(tab) == ["0 of 9", "0", "Even"] and tab.count(css(".lost")) == 0
+  set_swing(tab, 1, 10, 10)
+  tab.back()
+  expect totals(tab) == ["3 of 9", "12", "+5"] and swings(tab)[0] == "30° · 30"
+  expect open_tab("/").is_visible("Course 2")
+}
+
+test "an address with no such course opens the first" {
+  tab = open_tab("/?course={each("0", "1000", "links", "")}")
+  expect tab.is_visible("Course 1") and tab.address() == "/?course=1"
+}
+
+test "two tabs that take turns don't lose each other's strokes" {
+  (one, other, elsewhere) = (open_tab("/"), open_tab("/"), open_tab("/?course=7"))
+  play(one, 1, [1, 1])
+  play(elsewhere, 1, [3])
+  play(other, 1, [2, 2])
+  expect totals(one) == ["1 of 9", "4", "+2"] and one.is_visible("Course 1")
+  expect strokes(elsewhere) == "3"
+}
+
+test "the game can be played when what's saved is damaged" {
+  tab = open_tab("/")
+  tab.store(:local, "rounds", `{"rounds":[[1,{"plans":[[4]]}]]}`)
+  tab.reload()
+  play(tab, 1, [1, 1, 2, 2])
+  expect totals(tab)[0] == "1 of 9"
+}
+
+test "the game can be played when nothing can be saved" {
+  tab = open_tab("/")
+  tab.set_storage_full(true)
+  solve_three(tab)
+  expect totals(tab)[0] == "3 of 9"
+}

@@ -1,0 +1,6 @@
+.masthead { display: flex; flex-wrap: wrap; align-items: center; gap: 0 0.25rem; min-height: 3.75rem }
+
+h1 { margin-right: auto; font-size: 1.6rem; letter-spacing: 0 }
+h1 em { color: var(--gold); font-weight: 400 }
+
+nav { display: flex; align-items: center; font-weight: 600; white-space: nowrap }
