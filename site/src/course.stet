@@ -11,6 +11,8 @@ pub type CourseNumber = Int where 1 <= it <= last_course
 // Holes are counted from 0 in the code, and from 1 on the page.
 pub type HoleIndex = Int where 0 <= it < hole_count
 
+pub const hole_indexes: List<HoleIndex> = [0, 1, 2, 3, 4, 5, 6, 7, 8]
+
 pub type Course {
   pub readonly holes: List<Hole>,
   pub readonly designer_swings: Swings,

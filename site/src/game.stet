@@ -1,5 +1,6 @@
 // The state of the game, and everything that a player can do to it.
-import ./course { HoleIndex, hole_count }
+import extra/undo
+import ./course { HoleIndex, hole_indexes }
 import ./designer { design }
 import ./locker
 import ./round { Round }
@@ -16,18 +17,22 @@ var draft: Swing? = none
 // The list that was last seen to finish each hole. It's only for pointing out what a change broke.
 var once_solved = Map<Int, Plan>()
 
+var history = undo.History<Round>.new()
+
 pub live course = design(locker.course_number)
 live kept = locker.round
 pub live round = if @draft is some(swing) { @kept.with_swing(@selected, swing) } else { @kept }
 pub live card = Scorecard(@course, @round)
 live kept_card = Scorecard(@course, @kept)
 
-pub live lost_holes = List.filled_by(hole_count, index => index).filter(is_lost)
+pub live lost_holes = hole_indexes.filter(is_lost)
 
 pub live hole = @course.holes[@hole_index]
 pub live plan = @round.plans[@hole_index]
 pub live route = @card.routes[@hole_index]
 pub live can_play = @round.can_play(@course, @hole_index)
+pub live can_undo = @history.can_undo()
+pub live can_redo = @history.can_redo()
 pub live selected_swing = @round.swings.get(@selected)
 
 task open_course {
@@ -35,17 +40,21 @@ task open_course {
 
   @draft = none
   @once_solved = Map()
+  @history.clear()
   @hole_index = next_unsolved(from: 0) else 0
+}
+
+// Undo mustn't erase what was played in another tab.
+task forget_history {
+  restart on locker.outside_changes
+
+  @history.clear()
 }
 
 // The first hole that isn't solved, going round the course from this one.
 pub fn next_unsolved(from: Int) -> HoleIndex? {
-  for step in 0..hole_count {
-    index = (from + step) % hole_count
-    if not @card.routes[index].is_holed { return index }
-  }
-
-  none
+  unsolved = hole_indexes.filter(index => not @card.routes[index].is_holed)
+  unsolved.first_where(index => index >= from) else unsolved.first()
 }
 
 fn is_lost(index: HoleIndex) -> Bool {
@@ -53,8 +62,13 @@ fn is_lost(index: HoleIndex) -> Bool {
     and (@kept_card.routes[index].is_holed or @once_solved.get(index) == @round.plans[index])
 }
 
-// Every change to the round ends up here.
+// Makes a change that can be undone.
 fn keep(changed: Round) {
+  if changed != @kept { @history.record(@kept) }
+  save(changed)
+}
+
+fn save(changed: Round) {
   for index, old_route in @kept_card.routes {
     if old_route.is_holed { @once_solved[index] = @kept.plans[index] }
   }
@@ -63,7 +77,7 @@ fn keep(changed: Round) {
   @draft = none
 }
 
-pub fn play(number: SwingNumber) {
+pub fn play_swing(number: SwingNumber) {
   if not @can_play { return }
   var changed = copy @round
   changed.play(@course, @hole_index, number)
@@ -104,4 +118,23 @@ pub fn drop_draft() { @draft = none }
 pub fn adjust(swing: Swing) {
   try_swing(swing)
   keep_draft()
+}
+
+pub fn undo_change() {
+  keep_draft()
+  var earlier = copy @kept
+  if @history.undo(edit earlier) { return_to(earlier) }
+}
+
+pub fn redo_change() {
+  keep_draft()
+  var later = copy @kept
+  if @history.redo(edit later) { return_to(later) }
+}
+
+// This shows the hole whose strokes are affected, so that nothing changes out of sight.
+fn return_to(other: Round) {
+  @hole_index =
+    hole_indexes.first_where(index => other.plans[index] != @kept.plans[index]) else @hole_index
+  save(other)
 }

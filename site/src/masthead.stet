@@ -2,35 +2,46 @@
 import icons { Icon }
 import router
 import ./course { last_course }
+import ./game
 import ./locker
 
 pub view Masthead() {
   <header class="masthead">
     <h1>"Three Strokes "<em>"for"</em>" Nine Holes"</h1>
     <Courses number={locker.course_number}/>
+    <Tool
+      label="Undo"
+      icon={icons.undo_2}
+      disabled={not game.can_undo}
+      on.click={game.undo_change()}
+    />
+    <Tool
+      label="Redo"
+      icon={icons.redo_2}
+      disabled={not game.can_redo}
+      on.click={game.redo_change()}
+    />
   </header>
 }
 
 view Courses(number: Int) {
   <nav aria-label="Courses">
-    <button
-      class="ghost icon"
-      aria-label="Previous course"
-      title="Previous course"
+    <Tool
+      label="Previous course"
+      icon={icons.chevron_left}
       disabled={number == 1}
       on.click={router.push("?course={number - 1}")}
-    >
-      <Icon name={icons.chevron_left}/>
-    </button>
+    />
     <span>"Course {number}"</span>
-    <button
-      class="ghost icon"
-      aria-label="Next course"
-      title="Next course"
+    <Tool
+      label="Next course"
+      icon={icons.chevron_right}
       disabled={number == last_course}
       on.click={router.push("?course={number + 1}")}
-    >
-      <Icon name={icons.chevron_right}/>
-    </button>
+    />
   </nav>
+}
+
+view Tool(label: Str, icon: icons.Drawing, ...button) {
+  <button class="ghost icon" aria-label={label} title={label} ...><Icon name={icon}/></button>
 }

@@ -59,7 +59,7 @@ view Preview(number: SwingNumber) {
       class="landing"
       transform={moved_to(if @shot.is_holed { game.hole.cup } else { @shot.end })}
       role="presentation"
-      on.click={game.play(number)}
+      on.click={game.play_swing(number)}
     >
       <circle class="halo" r="48"/>
       <circle class="marker" r="25"/>

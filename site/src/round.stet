@@ -1,7 +1,7 @@
 // A player's round: three swings, and a list of swing numbers for each hole. Nothing else is kept.
 // Where a ball lies, and whether its hole is solved, are always worked out from these.
 import json { Json }
-import ./course { Course, HoleIndex, hole_count }
+import ./course { Course, HoleIndex, hole_count, hole_indexes }
 import ./route { Plan, max_strokes, replay, sinks_after }
 import ./swing { Swing, SwingNumber, Swings, starting_swings }
 
@@ -34,8 +34,8 @@ pub fn Round.with_swing(self, number: SwingNumber, swing: Swing) -> Round {
   Round { swings, plans: @plans }
 }
 
-pub fn Round.holes_using(self, number: SwingNumber) -> List<Int> {
-  List.filled_by(hole_count, index => index).filter(index => @plans[index].has(number))
+pub fn Round.holes_using(self, number: SwingNumber) -> List<HoleIndex> {
+  hole_indexes.filter(index => @plans[index].has(number))
 }
 
 pub fn Round.can_play(self, course: Course, index: HoleIndex) -> Bool {

@@ -21,7 +21,7 @@ pub view Stage() {
         <button
           class="play swing-{number}"
           disabled={not game.can_play}
-          on.click={game.play(number)}
+          on.click={game.play_swing(number)}
         >
           "Play swing {number}"
         </button>
