@@ -1,5 +1,5 @@
 import test_tabs { css, open_tab }
-import ./player { miniature, play, solve_three, standing, strokes, totals }
+import ./player { let_ball_stop, miniature, play, solve_three, standing, strokes, totals }
 
 with test_tabs
 
@@ -45,9 +45,10 @@ test "a hole takes no seventh stroke" {
 // Hole 1's tee is at (350, 250). Swing 3 rolls 720 to the left, so it comes 370 back off the wall.
 test "a stroke goes where its preview said, on the large green and on the wall" {
   tab = open_tab("/")
-  preview = tab.attribute(css(".preview.swing-3 polyline"), "points")
+  preview = tab.attribute(css(".preview.swing-3"), "points")
   expect preview == "350,250 3.99,250 369.99,250"
-  tab.click(css(".preview.swing-3 .landing"))
+  tab.click(css(".landing.swing-3"))
+  let_ball_stop()
   expect tab.attribute(css(".stage .trail.swing-3"), "points") == preview
   expect tab.attribute(css("{miniature(1)} .trail.swing-3"), "points") == preview
   expect tab.attribute(css("{miniature(1)} .ball"), "transform") == "translate(369.99 250)"

@@ -3,10 +3,12 @@ import extra/undo
 import ./course { HoleIndex, hole_indexes }
 import ./designer { design }
 import ./locker
+import ./motion
 import ./round { Round }
 import ./route { Plan }
 import ./scorecard { Scorecard }
 import ./swing { Swing, SwingNumber, swing_numbers }
+import ./timing { duration, so_far }
 
 pub var hole_index: HoleIndex = 0
 
@@ -30,6 +32,8 @@ pub live lost_holes = hole_indexes.filter(is_lost)
 pub live hole = @course.holes[@hole_index]
 pub live plan = @round.plans[@hole_index]
 pub live route = @card.routes[@hole_index]
+pub live is_rolling = motion.stroke_time is not none
+pub live shown_route = if motion.stroke_time is some(time) { so_far(@route, time) } else { @route }
 pub live can_play = @round.can_play(@course, @hole_index)
 pub live can_undo = @history.can_undo()
 pub live can_redo = @history.can_redo()
@@ -38,6 +42,7 @@ pub live selected_swing = @round.swings.get(@selected)
 task open_course {
   restart on locker.course_number
 
+  motion.stop()
   @draft = none
   @once_solved = Map()
   @history.clear()
@@ -73,15 +78,19 @@ fn save(changed: Round) {
     if old_route.is_holed { @once_solved[index] = @kept.plans[index] }
   }
 
+  motion.stop()
   locker.save(changed)
   @draft = none
 }
 
 pub fn play_swing(number: SwingNumber) {
   if not @can_play { return }
+  start = duration(@route.shots)
   var changed = copy @round
   changed.play(@course, @hole_index, number)
   keep(changed)
+  motion.roll_stroke(start, duration(@route.shots))
+  if @card.is_complete() { replay_wall() }
 
   // A swing that no hole uses yet is the one that can be shaped without breaking anything.
   @selected =
@@ -97,7 +106,10 @@ pub fn rewind(strokes_kept: Size) {
   keep(changed)
 }
 
-pub fn go_to(index: HoleIndex) { @hole_index = index }
+pub fn go_to(index: HoleIndex) {
+  motion.stop()
+  @hole_index = index
+}
 
 pub fn select(number: SwingNumber) {
   keep_draft()
@@ -106,11 +118,18 @@ pub fn select(number: SwingNumber) {
 
 // Replays the course with the selected swing changed, until the draft is kept or dropped.
 pub fn try_swing(swing: Swing) {
+  motion.stop()
   @draft = if swing == @kept.swings.get(@selected) { none } else { swing }
 }
 
 pub fn keep_draft() {
-  if @draft is not none { keep(@round) }
+  if @draft is none { return }
+  keep(@round)
+  replay_wall()
+}
+
+fn replay_wall() {
+  motion.replay_wall(@card.routes.map(each_route => duration(each_route.shots)).max() else 0.0)
 }
 
 pub fn drop_draft() { @draft = none }

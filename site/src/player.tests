@@ -1,5 +1,5 @@
 // What the page tests do and read, in a player's terms. They all play course 1.
-import test_tabs { BrowserTab, css }
+import test_tabs { BrowserTab, css, wait }
 
 // The shortest ways round the first three holes with the starting swings. Their pars are 2, 2, 3.
 pub const easy_plans: List<List<Int>> = [[1, 1, 2, 2], [3, 2, 2], [3, 1, 1, 1, 1]]
@@ -9,7 +9,10 @@ pub fn miniature(hole: Int) -> Text { ".wall li:nth-child({hole}) button" }
 pub fn play(tab: BrowserTab, hole: Int, numbers: [Int]) {
   tab.click(css(miniature(hole)))
   for number in numbers { tab.click("Play swing {number}") }
+  let_ball_stop()
 }
+
+pub fn let_ball_stop() { wait(2s) }
 
 pub fn solve_three(tab: BrowserTab) {
   for index, plan in easy_plans { play(tab, index + 1, plan) }

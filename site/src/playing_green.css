@@ -2,7 +2,10 @@
 svg { display: block; width: 100%; overflow: visible }
 .action { position: absolute; inset: 0; will-change: transform }
 
-.preview polyline {
+.played { opacity: 0.55; transition: opacity 0.3s }
+.played.solved { opacity: 1 }
+
+.preview {
   fill: none;
   stroke: var(--swing);
   stroke-width: 8;
@@ -12,7 +15,6 @@ svg { display: block; width: 100%; overflow: visible }
   filter: drop-shadow(0 1px 1.5px #000a);
   pointer-events: none;
 }
-.preview:hover polyline { stroke-dasharray: none }
 
 .landing { cursor: pointer }
 .marker { fill: var(--swing); stroke: var(--ink); stroke-width: 3 }
@@ -25,5 +27,13 @@ svg { display: block; width: 100%; overflow: visible }
 :global(.grip):hover .ring { width: 85%; background: #fff2 }
 .arrow { fill: none; stroke: white; stroke-opacity: 0.6; stroke-width: 6; stroke-linecap: round; stroke-linejoin: round }
 
+.sunk { fill: #c9cfc6; animation: sink 0.3s ease-in }
+.spark { stroke: var(--swing); stroke-width: 8; stroke-linecap: round; opacity: 0; animation: fly 0.7s ease-out }
+
 @keyframes beckon { to { scale: 1.25; opacity: 0.5 } }
-@media (prefers-reduced-motion: reduce) { .drops .halo { animation: none } }
+@keyframes sink { from { scale: 1.45; fill: white } }
+@keyframes fly { from { opacity: 1 } to { translate: 0 -80px } }
+
+@media (prefers-reduced-motion: reduce) {
+  .drops .halo, .sunk, .spark { animation: none }
+}

@@ -5,7 +5,7 @@ import ./green { Point }
 import ./grip { Grip }
 import ./scenery { Ball, Flag, Ground, Trail }
 import ./shot { energy_per_strength, hit, step_length }
-import ./swing { SwingNumber, swing_numbers }
+import ./swing { swing_numbers }
 
 // How far a point of strength rolls the ball on grass, in the picture's units.
 const roll_per_strength = drawn(step_length * energy_per_strength)
@@ -24,19 +24,10 @@ pub view PlayingGreen() {
     // The ground has a picture of its own, so that it isn't painted again while the ball moves.
     <svg viewBox={view_box} aria-hidden="true"><Ground hole={game.hole} picture={0}/></svg>
     <svg class="action" viewBox={view_box} role="img" aria-label="The green">
-      <g class="played">
-        for stroke, shot in game.route.shots key stroke {
-          <Trail shot={shot} number={game.plan[stroke]}/>
-        }
-      </g>
-      <Flag at={game.hole.cup} is_solved={game.route.is_holed}/>
-      if game.can_play {
-        for number in swing_numbers { <Preview number={number}/> }
-      }
+      <Strokes/>
       if @grabbed_at is some(from) { <Arrow from={from}/> }
-      if not game.route.is_holed { <Ball at={game.route.ball}/> }
     </svg>
-    if not game.route.is_holed or @grabbed_at is not none {
+    if not (game.route.is_holed or game.is_rolling) or @grabbed_at is not none {
       <Grip
         number={game.selected}
         at={percentages(@grabbed_at else game.route.ball)}
@@ -50,14 +41,35 @@ pub view PlayingGreen() {
   </div>
 }
 
-view Preview(number: SwingNumber) {
-  live shot = hit(game.hole, game.route.ball, game.round.swings.get(number))
+view Strokes() {
+  live shown = game.shown_route
 
-  <g class="preview swing-{number}" class.drops={@shot.is_holed}>
-    <polyline points={trail(@shot)}/>
+  <g class="played" class.solved={@shown.is_holed}>
+    for stroke, shot in @shown.shots key stroke { <Trail shot={shot} number={game.plan[stroke]}/> }
+  </g>
+  <Flag at={game.hole.cup} is_solved={@shown.is_holed}/>
+  if game.can_play and not game.is_rolling { <Previews/> }
+  if @shown.is_holed {
+    <Sunk key={game.hole_index} at={game.hole.cup}/>
+  } else {
+    <Ball at={@shown.ball}/>
+  }
+}
+
+// All the lines come first, so that none of them crosses another swing's marker.
+view Previews() {
+  live shots = swing_numbers.map(
+    number => (number, hit(game.hole, game.route.ball, game.round.swings.get(number)))
+  )
+
+  for (number, shot) in @shots key number {
+    <polyline class="preview swing-{number}" points={trail(shot)}/>
+  }
+  for (number, shot) in @shots key number {
     <g
-      class="landing"
-      transform={moved_to(if @shot.is_holed { game.hole.cup } else { @shot.end })}
+      class="landing swing-{number}"
+      class.drops={shot.is_holed}
+      transform={moved_to(if shot.is_holed { game.hole.cup } else { shot.end })}
       role="presentation"
       on.click={game.play_swing(number)}
     >
@@ -65,6 +77,18 @@ view Preview(number: SwingNumber) {
       <circle class="marker" r="25"/>
       <text y="11">"{number}"</text>
     </g>
+  }
+}
+
+// The ball at the bottom of the cup, with a burst of sparks as it gets there.
+view Sunk(at: Point) {
+  <g transform={moved_to(at)}>
+    <circle class="sunk" r="11"/>
+    for spark in 0..12 {
+      <g transform="rotate({spark * 30})">
+        <path class="spark swing-{spark % 3 + 1}" d="M0 -40v-22"/>
+      </g>
+    }
   </g>
 }
 

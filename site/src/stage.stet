@@ -40,9 +40,11 @@ pub view Stage() {
 }
 
 view Advice(par: Int) {
-  <div class="advice" class.solved={game.route.is_holed}>
-    <p role="status">{words.advice(game.route, par)}</p>
-    if game.route.is_holed and game.next_unsolved(from: game.hole_index) is some(next) {
+  <div class="advice" class.solved={game.shown_route.is_holed}>
+    <p role="status">
+      if not game.is_rolling { {words.advice(game.route, par)} }
+    </p>
+    if game.shown_route.is_holed and game.next_unsolved(from: game.hole_index) is some(next) {
       <button class="onward small" on.click={game.go_to(next)}>
         "On to hole {next + 1}"<Icon name={icons.arrow_right}/>
       </button>

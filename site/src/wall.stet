@@ -3,7 +3,9 @@ import icons { Icon }
 import ./course { HoleIndex, hole_count }
 import ./drawing { view_box }
 import ./game
+import ./motion
 import ./scenery { Ball, Flag, Ground, Trail }
+import ./timing { so_far }
 import ./words
 
 pub view Wall() {
@@ -36,6 +38,7 @@ view Miniature(index: HoleIndex) {
   live route = game.card.routes[index]
   live plan = game.round.plans[index]
   live par = game.course.par(index)
+  live shown = if motion.replay_time is some(time) { so_far(@route, time) } else { @route }
   live is_lost = game.lost_holes.has(index)
 
   <button
@@ -52,7 +55,7 @@ view Miniature(index: HoleIndex) {
       <svg class="action" viewBox={view_box} aria-hidden="true">
         for stroke, shot in @route.shots key stroke { <Trail shot={shot} number={@plan[stroke]}/> }
         <Flag at={@hole.cup} is_solved={@route.is_holed}/>
-        if not @route.is_holed { <Ball at={@route.ball}/> }
+        if not @shown.is_holed { <Ball at={@shown.ball}/> }
       </svg>
     </span>
     <span class="footing">
