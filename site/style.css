@@ -19,7 +19,8 @@
   --alarm: #ff7b72;
 }
 
-body { background: var(--ink); color: var(--chalk) }
+html, body { background: var(--ink); color: var(--chalk) }
+.game :is(h1, h2, p) { margin-block: 0 }
 
 .swing-1 { --swing: #ff9a62 }
 .swing-2 { --swing: #74d4ff }

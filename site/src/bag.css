@@ -20,5 +20,9 @@
 .usage { color: var(--quiet); font-size: 0.85rem; text-align: center }
 
 .sliders { display: grid; grid-template-columns: auto minmax(0, 1fr) 2.2rem; align-items: center; gap: 0.4rem 0.6rem }
-.sliders input { width: 100%; accent-color: var(--swing); --primary: var(--swing) }
+.sliders input { width: 100%; height: 1.5rem; appearance: none; background: none; cursor: pointer }
+input::-webkit-slider-runnable-track { height: 4px; border-radius: 2px; background: var(--line) }
+input::-moz-range-track { height: 4px; border-radius: 2px; background: var(--line) }
+input::-webkit-slider-thumb { appearance: none; width: 18px; height: 18px; margin-top: -7px; border: 0; border-radius: 50%; background: var(--swing); box-shadow: none }
+input::-moz-range-thumb { width: 18px; height: 18px; border: 0; border-radius: 50%; background: var(--swing) }
 .reading { font-variant-numeric: tabular-nums; font-weight: 600; text-align: right }

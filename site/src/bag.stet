@@ -1,6 +1,7 @@
 // The three swings, and the controls that adjust one of them.
 import ./dial { Dial }
 import ./game
+import ./nudge_map { NudgeMap }
 import ./swing { Swing, SwingNumber, max_strength, min_strength, swing_numbers }
 import ./words
 
@@ -12,6 +13,7 @@ pub view Bag() {
     <p class="usage">{words.usage(game.round.holes_using(game.selected))}</p>
     <Dial/>
     <Sliders swing={game.selected_swing}/>
+    <NudgeMap/>
   </section>
 }
 

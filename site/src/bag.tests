@@ -9,7 +9,7 @@ test "changing a swing replays every hole, and changing it back restores them" {
   set_swing(tab, 3, 90, 5)
   expect swings(tab) == ["30° · 30", "150° · 45", "90° · 5"]
   expect totals(tab) == ["1 of 9", "4", "+2"]
-  expect tab.is_visible("Lost holes 2 and 3. 1 hole is still solved.")
+  expect tab.is_visible("Lost holes 2 and 3, with 1 still solved.")
   expect standing(tab, 1) == "Hole 1, par 2, solved in 4"
   expect standing(tab, 2) == "Hole 2, par 2, no longer solved"
   expect strokes(tab) == "3 1 1 1 1"
@@ -35,7 +35,7 @@ test "a hole that was never solved isn't called lost, and nor is one that's bein
   expect standing(tab, 4) == "Hole 4, par 3, not solved"
   play(tab, 3, [])
   tab.click("Take back")
-  expect tab.is_visible("Lost hole 2. 1 hole is still solved.")
+  expect tab.is_visible("Lost hole 2, with 1 still solved.")
 }
 
 // The cup is 331 to the right of the tee and 574 below it, which is 662 away at 150°.

@@ -22,10 +22,10 @@ var once_solved = Map<Int, Plan>()
 var history = undo.History<Round>.new()
 
 pub live course = design(locker.course_number)
-live kept = locker.round
+pub live kept = locker.round
 pub live round = if @draft is some(swing) { @kept.with_swing(@selected, swing) } else { @kept }
 pub live card = Scorecard(@course, @round)
-live kept_card = Scorecard(@course, @kept)
+pub live kept_card = Scorecard(@course, @kept)
 
 pub live lost_holes = hole_indexes.filter(is_lost)
 

@@ -40,7 +40,7 @@ pub fn to_par(over_par: Int) -> Text {
 
 pub fn news(card: Scorecard, course: Course, lost_holes: [Int]) -> Text {
   if not lost_holes.is_empty() {
-    return "Lost {holes(lost_holes)}. {card.solved.with_noun("hole is", "holes are")} still solved."
+    return "Lost {holes(lost_holes)}, with {card.solved} still solved."
   }
 
   if not card.is_complete() { return "Only solved holes count. Play them in any order." }

@@ -1,0 +1,48 @@
+// A map of the swings close to the selected one, with how many holes each would leave solved.
+import ./game
+import ./nudges { Nudge, nudges }
+
+pub view NudgeMap() {
+  // This leaves out a change that's under way, since it takes too long to redo at every move.
+  live cells = nudges(game.course, game.kept, game.selected)
+
+  <figure class="nudge-map" class.stale={game.round != game.kept}>
+    <figcaption>
+      <b>"Fine-tune. "</b>"Each square shows how many holes that nudge would leave solved."
+    </figcaption>
+    <span class="axis strength">"weaker – stronger"</span>
+    <div class="cells">
+      for place, cell in @cells key place {
+        if cell is some(nudge) { <Cell nudge={nudge}/> } else { <span></span> }
+      }
+    </div>
+    <span class="axis aim">
+      <span>"↺ 5°"</span>
+      if not game.route.is_holed and not game.plan.is_empty() {
+        <span>"A ring solves hole {game.hole_index + 1}"</span>
+      }
+      <span>"5° ↻"</span>
+    </span>
+  </figure>
+}
+
+// These are left out of the tab order, since the sliders and the arrow keys do the same job.
+view Cell(nudge: Nudge) {
+  live gain = nudge.card.solved - game.kept_card.solved
+  live label = "Aim {nudge.swing.aim}°, strength {nudge.swing.strength}: {nudge.card.solved} solved"
+
+  <button
+    class="plain cell"
+    class.gains={@gain > 0}
+    class.holds={@gain == 0 and nudge.card.solved > 0}
+    class.loses={@gain < 0}
+    class.sinks={not game.route.is_holed and nudge.card.routes[game.hole_index].is_holed}
+    tabindex="-1"
+    title={@label}
+    aria-label={@label}
+    aria-current={if nudge.swing == game.kept.swings.get(game.selected) { "true" }}
+    on.click={game.adjust(nudge.swing)}
+  >
+    "{nudge.card.solved}"
+  </button>
+}
