@@ -61,3 +61,15 @@ test "a solved hole offers the next one that isn't" {
   tab.click("On to hole 3")
   expect tab.texts(css(".stage h2")) == ["Hole 3 The Hammer"] and tab.count(css(".onward")) == 0
 }
+
+test "following the hints finishes a hole in the strokes that they promised" {
+  tab = open_tab("/")
+  for number in [1, 1, 2, 2] {
+    expect not tab.has_text(css(".advice"), "next")
+    tab.click("Hint")
+    expect tab.is_visible("Play swing {number} next, and you can finish in 4.")
+    play(tab, 1, [number])
+  }
+
+  expect totals(tab) == ["1 of 9", "4", "+2"]
+}

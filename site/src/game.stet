@@ -4,7 +4,7 @@ import ./course { HoleIndex, hole_indexes }
 import ./designer { design }
 import ./locker
 import ./motion
-import ./round { Round }
+import ./round { Round, designers_round }
 import ./route { Plan }
 import ./scorecard { Scorecard }
 import ./swing { Swing, SwingNumber, swing_numbers }
@@ -137,6 +137,11 @@ pub fn drop_draft() { @draft = none }
 pub fn adjust(swing: Swing) {
   try_swing(swing)
   keep_draft()
+}
+
+pub fn show_designers_round() {
+  keep(designers_round(@course))
+  replay_wall()
 }
 
 pub fn undo_change() {

@@ -1,5 +1,6 @@
 // The hole that's being played, with its list of strokes and the buttons that add to it.
 import icons { Icon }
+import ./caddie
 import ./game
 import ./playing_green { PlayingGreen }
 import ./route { max_strokes }
@@ -8,6 +9,14 @@ import ./words
 
 pub view Stage() {
   live par = game.course.par(game.hole_index)
+  var wants_hint = false
+
+  // A hint is for one position, so the next has to be asked for.
+  task forget_hint {
+    restart on game.round, game.hole
+
+    @wants_hint = false
+  }
 
   <section class="stage" aria-label="This hole">
     <header>
@@ -15,7 +24,7 @@ pub view Stage() {
       <p class="par">"Par {@par}"</p>
     </header>
     <PlayingGreen/>
-    <Advice par={@par}/>
+    <Advice par={@par} wants_hint={@wants_hint}/>
     <div class="plays">
       for number in swing_numbers {
         <button
@@ -29,6 +38,9 @@ pub view Stage() {
     </div>
     <div class="record">
       <Strokes/>
+      <button class="ghost small" on.click={@wants_hint = true}>
+        <Icon name={icons.lightbulb}/>"Hint"
+      </button>
       <button class="ghost small" disabled={game.plan.is_empty()} on.click={game.take_back()}>
         <Icon name={icons.delete}/>"Take back"
       </button>
@@ -39,10 +51,14 @@ pub view Stage() {
   </section>
 }
 
-view Advice(par: Int) {
-  <div class="advice" class.solved={game.shown_route.is_holed}>
+view Advice(par: Int, wants_hint: Bool) {
+  <div class="advice" class.solved={game.shown_route.is_holed and not wants_hint}>
     <p role="status">
-      if not game.is_rolling { {words.advice(game.route, par)} }
+      if wants_hint {
+        {caddie.hint(game.hole, game.round.swings, game.route)}
+      } else if not game.is_rolling {
+        {words.advice(game.route, par)}
+      }
     </p>
     if game.shown_route.is_holed and game.next_unsolved(from: game.hole_index) is some(next) {
       <button class="onward small" on.click={game.go_to(next)}>

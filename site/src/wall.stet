@@ -5,6 +5,7 @@ import ./drawing { view_box }
 import ./game
 import ./motion
 import ./scenery { Ball, Flag, Ground, Trail }
+import ./secret { Secret }
 import ./timing { so_far }
 import ./words
 
@@ -22,6 +23,7 @@ pub view Wall() {
     >
       {words.news(game.card, game.course, game.lost_holes)}
     </p>
+    <Secret/>
   </section>
 }
 

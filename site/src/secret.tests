@@ -1,0 +1,28 @@
+import test_tabs { css, open_tab }
+import ./player { solve_three, swings, totals }
+
+with test_tabs
+
+const offer = "Stuck? Borrow the designer's swings"
+
+test "the designer's round finishes the course in par, and Undo gives the player's back" {
+  tab = open_tab("/?course={each(1, 2, 500, 999)}")
+  tab.click("Play swing 2")
+  tab.click(offer)
+  tab.click("Show the whole solution")
+  expect totals(tab) == ["9 of 9", "28", "Even"]
+  expect tab.is_visible("All nine in 28 strokes! That matches the designer.")
+  tab.click("Undo")
+  expect tab.texts(css(".wall .number")) == ["2"] and swings(tab)[0] == "30° · 30"
+}
+
+test "borrowing a swing changes that one alone, and keeps the lists" {
+  tab = open_tab("/")
+  solve_three(tab)
+  tab.click(offer)
+  tab.click("Borrow swing 2")
+  expect swings(tab) == ["30° · 30", "145° · 72", "270° · 60"]
+  expect tab.count(css(".wall .number")) == 12
+  tab.click(offer)
+  expect tab.is_disabled("You have swing 2")
+}
