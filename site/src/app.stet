@@ -1,11 +1,11 @@
 import ./bag { Bag }
-import ./grip
+import ./keys
 import ./masthead { Masthead }
 import ./stage { Stage }
 import ./wall { Wall }
 
 view Page() {
-  <div class="game dark" on.keydown.escape={grip.cancel()}>
+  <div class="game dark" on.keydown={keys.press(event)} on.keyup={keys.release(event)}>
     <Masthead/>
     <main>
       <Stage/>

@@ -73,3 +73,13 @@ test "following the hints finishes a hole in the strokes that they promised" {
 
   expect totals(tab) == ["1 of 9", "4", "+2"]
 }
+
+test "a new player is asked to invent each swing in turn" {
+  tab = open_tab("/")
+  for number in 1..=3 {
+    expect tab.is_visible("Drag from the ball to invent swing {number}, then play it.")
+    play(tab, 1, [number])
+  }
+
+  expect tab.is_visible("The dots show where each swing would go. 3 strokes left.")
+}

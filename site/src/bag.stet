@@ -1,6 +1,7 @@
 // The three swings, and the controls that adjust one of them.
 import ./dial { Dial }
 import ./game
+import ./keys
 import ./nudge_map { NudgeMap }
 import ./swing { Swing, SwingNumber, max_strength, min_strength, swing_numbers }
 import ./words
@@ -32,7 +33,13 @@ view Choice(number: SwingNumber) {
 }
 
 view Sliders(swing: Swing) {
-  <div class="sliders" on.change={game.keep_draft()}>
+  // A slider that has the focus keeps the arrow keys for itself.
+  <div
+    class="sliders"
+    role="presentation"
+    on.change={game.keep_draft()}
+    on.keydown={if keys.is_arrow(event) { event.stop_propagation() }}
+  >
     <label for="aim">"Aim"</label>
     <input
       id="aim"

@@ -99,10 +99,10 @@ pub fn cancel() {
   game.drop_draft()
 }
 
-// A button that's let go over another window may never be reported.
+// A button or a key that's let go in another window may never be reported.
 task release_on_blur {
-  run while @is_held
-
-  await Window.wait_for(["blur"])
-  release()
+  loop {
+    await Window.wait_for(["blur"])
+    release()
+  }
 }

@@ -1,6 +1,7 @@
 .masthead { display: flex; flex-wrap: wrap; align-items: center; gap: 0 0.25rem; min-height: 3.75rem }
 
-h1 { margin-right: auto; font-size: 1.6rem; letter-spacing: 0 }
+h1 { font-size: 1.6rem; letter-spacing: 0 }
 h1 em { color: var(--gold); font-weight: 400 }
+p { margin-left: 1rem; padding-top: 0.3rem; color: var(--quiet) }
 
-nav { display: flex; align-items: center; font-weight: 600; white-space: nowrap }
+nav { margin-left: auto; display: flex; align-items: center; font-weight: 600; white-space: nowrap }

@@ -3,11 +3,15 @@ import icons { Icon }
 import router
 import ./course { last_course }
 import ./game
+import ./help { Help }
 import ./locker
 
 pub view Masthead() {
+  var shows_help = false
+
   <header class="masthead">
     <h1>"Three Strokes "<em>"for"</em>" Nine Holes"</h1>
+    <p>"Invent three swings. They're all you get, for the whole course."</p>
     <Courses number={locker.course_number}/>
     <Tool
       label="Undo"
@@ -21,7 +25,9 @@ pub view Masthead() {
       disabled={not game.can_redo}
       on.click={game.redo_change()}
     />
+    <Tool label="How to play" icon={icons.circle_help} on.click={@shows_help = true}/>
   </header>
+  if @shows_help { <Help on.close={@shows_help = false}/> }
 }
 
 view Courses(number: Int) {

@@ -52,12 +52,14 @@ pub view Stage() {
 }
 
 view Advice(par: Int, wants_hint: Bool) {
+  live unused = if game.round.holes_using(game.selected).is_empty() { game.selected } else { none }
+
   <div class="advice" class.solved={game.shown_route.is_holed and not wants_hint}>
     <p role="status">
       if wants_hint {
         {caddie.hint(game.hole, game.round.swings, game.route)}
       } else if not game.is_rolling {
-        {words.advice(game.route, par)}
+        {words.advice(game.route, par, @unused)}
       }
     </p>
     if game.shown_route.is_holed and game.next_unsolved(from: game.hole_index) is some(next) {

@@ -2,13 +2,21 @@
 import ./course { Course }
 import ./route { Route, max_strokes }
 import ./scorecard { Scorecard }
+import ./swing { SwingNumber }
 
-pub fn advice(route: Route, par: Int) -> Text {
+// `unused` is a swing that no hole depends on yet, if the player has one in hand.
+pub fn advice(route: Route, par: Int, unused: SwingNumber?) -> Text {
   if route.score() is some(strokes) { return verdict(strokes, par) }
-  match max_strokes - route.shots.size {
-    0 => "That's all {max_strokes} strokes. Take one back, or adjust a swing."
-    left => "The dots show where each swing would go. {left.with_noun("stroke")} left."
+  left = max_strokes - route.shots.size
+  if left == 0 {
+    return "That's all {max_strokes} strokes. Take one back, or adjust a swing."
   }
+
+  if unused is some(number) {
+    return "Drag from the ball to invent swing {number}, then play it."
+  }
+
+  "The dots show where each swing would go. {left.with_noun("stroke")} left."
 }
 
 fn verdict(strokes: Int, par: Int) -> Text {
