@@ -21,6 +21,8 @@
 
 html, body { background: var(--ink); color: var(--chalk) }
 .game :is(h1, h2, p) { margin-block: 0 }
+dialog { width: 31rem; background: var(--rough); color: var(--chalk) }
+dialog h2 { font-size: 1.5rem }
 
 .swing-1 { --swing: #ff9a62 }
 .swing-2 { --swing: #74d4ff }
@@ -55,3 +57,12 @@ main {
 .bag { grid-area: bag }
 .stage { grid-area: stage }
 .wall { grid-area: wall }
+
+@media (width < 1120px) {
+  main { grid-template: "stage wall" "bag bag" / minmax(0, max(24rem, 100dvh - 17.5rem)) minmax(19rem, 38vw) }
+}
+
+@media (width < 720px) {
+  .game { padding-inline: 0.6rem }
+  main { display: flex; flex-direction: column; gap: 0.6rem; max-width: 32rem; margin: auto }
+}

@@ -83,3 +83,19 @@ test "a new player is asked to invent each swing in turn" {
 
   expect tab.is_visible("The dots show where each swing would go. 3 strokes left.")
 }
+
+test "the page fits a phone, a tablet and a laptop" {
+  set_time_limit(2m)
+  tab = open_tab("/")
+  tab.resize(each(340, 390, 720, 1120, 1440), 800)
+  play(tab, 3, [3, 1, 1, 1, 1])
+  expect not tab.overflows_horizontally(css("html"))
+}
+
+test "on a phone, the wall stays in view while a swing is adjusted" {
+  tab = open_tab("/")
+  tab.resize(390, 700)
+  tab.click(css(".cell:last-child"))
+  expect tab.bounding_box(css("h1")).y < -200.0
+    and 0.0 <= tab.bounding_box(css(miniature(9))).y < 20.0
+}

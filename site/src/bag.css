@@ -26,3 +26,18 @@ input::-moz-range-track { height: 4px; border-radius: 2px; background: var(--lin
 input::-webkit-slider-thumb { appearance: none; width: 18px; height: 18px; margin-top: -7px; border: 0; border-radius: 50%; background: var(--swing); box-shadow: none }
 input::-moz-range-thumb { width: 18px; height: 18px; border: 0; border-radius: 50%; background: var(--swing) }
 .reading { font-variant-numeric: tabular-nums; font-weight: 600; text-align: right }
+
+/* On a tablet, the controls lie in a row under the green and the wall. */
+@media (720px <= width < 1120px) {
+  .bag {
+    grid-template: "choices dial map" auto "usage dial map" auto "sliders dial map" 1fr / 1fr 13rem 1fr;
+    column-gap: 1.5rem;
+    padding-top: 1rem;
+    border-top: 1px solid var(--line);
+  }
+  .choices { grid-area: choices }
+  .usage { grid-area: usage }
+  .sliders { grid-area: sliders; align-self: start }
+  .bag :global(.dial) { grid-area: dial }
+  .bag :global(.nudge-map) { grid-area: map; align-self: start }
+}

@@ -1,4 +1,4 @@
-.dial { position: relative; width: 100%; max-width: 17rem; margin: auto }
+.dial { position: relative; width: 100%; max-width: clamp(12rem, 100dvh - 29rem, 17rem); margin: auto }
 svg { display: block; width: 100% }
 
 .face { fill: var(--rough) }

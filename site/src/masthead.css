@@ -5,3 +5,10 @@ h1 em { color: var(--gold); font-weight: 400 }
 p { margin-left: 1rem; padding-top: 0.3rem; color: var(--quiet) }
 
 nav { margin-left: auto; display: flex; align-items: center; font-weight: 600; white-space: nowrap }
+
+@media (width < 1120px) { p { display: none } }
+@media (width < 720px) {
+  .masthead { max-width: 32rem; margin: auto; padding-top: 0.5rem }
+  h1 { width: 100%; font-size: 1.4rem; text-align: center }
+  nav { margin: 0 auto 0 0 }
+}

@@ -7,7 +7,7 @@ h2 small { margin-right: 0.3rem; color: var(--quiet); font: 600 0.95rem var(--fo
 
 /* It has room for two lines, so that the buttons under it stay where they are. */
 .advice { display: flex; align-items: center; justify-content: center; gap: 0.9rem; height: 2.6rem }
-.advice p { line-height: 1.3; text-align: center }
+.advice p { line-height: 1.3; text-align: center; text-wrap: balance }
 .advice.solved p { color: var(--gold); font: 600 1.15rem/1.1 var(--font-heading) }
 .onward { flex: none; border: 0; background: var(--gold); color: var(--ink); font-weight: 700 }
 
@@ -29,3 +29,8 @@ h2 small { margin-right: 0.3rem; color: var(--quiet); font: 600 0.95rem var(--fo
 .strokes li { margin: 0 }
 .vacant { background: none; border: 1.5px dashed var(--line) }
 .spare { opacity: 0.4; text-decoration: line-through }
+
+@media (width < 1280px) {
+  .record :global(svg) { display: none }
+  .record button { padding-inline: 0.5rem }
+}

@@ -62,7 +62,35 @@ li { margin: 0 }
 
 .lost, .lost:hover { background: #4a1f1c }
 .lost .mark { background: var(--alarm) }
+.lost .heading span { display: none }
 
-.news { min-height: 2.7em; color: var(--quiet); line-height: 1.35; text-align: center }
+.news { display: grid; place-content: center; min-height: 3rem; color: var(--quiet); line-height: 1.35; text-align: center }
 .news.complete { color: var(--gold); font: 600 1.15rem/1.3 var(--font-heading) }
 .news.losses { color: var(--alarm); font-weight: 600 }
+
+/* On a phone, the wall is a strip that stays in view while a swing is adjusted further down. */
+@media (width < 720px) {
+  .wall { display: contents }
+  .totals, ol, .news { order: -1 }
+  .totals { display: flex; justify-content: space-between }
+  .totals div { display: flex; align-items: baseline; gap: 0.4rem }
+  dd { font-size: 1.3rem }
+
+  ol {
+    position: sticky;
+    top: 0;
+    z-index: 1;
+    grid-template-columns: repeat(9, minmax(0, 1fr));
+    gap: 3px;
+    margin: -0.3rem -0.6rem;
+    padding: 0.3rem;
+    background: var(--ink);
+  }
+  .miniature { --trail-width: 36; gap: 0; padding: 2px; border-radius: 0.4rem }
+  .heading { font-size: 0.8rem; line-height: 1.1rem }
+  .heading span, .footing, .mark :global(svg) { display: none }
+  .mark { top: 2px; right: 2px; padding: 0 0.28rem; font-size: 0.72rem; line-height: 1rem }
+  .lost .mark { padding: 0 2px; font-size: 0.6rem }
+  /* It keeps to one line, so that the green can't move under a finger that's dragging. */
+  .news, .news.complete { min-height: 0; font-size: min(0.9rem, 3.4vw); line-height: 1.2rem; white-space: nowrap }
+}
