@@ -1,4 +1,4 @@
-import test_tabs { css, open_tab }
+import test_tabs { browser_only, css, open_tab }
 import ./player { let_ball_stop, miniature, play, solve_three, standing, strokes, totals }
 
 with test_tabs
@@ -47,7 +47,8 @@ test "a stroke goes where its preview said, on the large green and on the wall" 
   tab = open_tab("/")
   preview = tab.attribute(css(".preview.swing-3"), "points")
   expect preview == "350,250 3.99,250 369.99,250"
-  tab.click(css(".landing.swing-3"))
+  expect tab.attribute(css(".landing.swing-3"), "transform") == "translate(369.99 250)"
+  tab.click(css(".landing.swing-3 text"))
   let_ball_stop()
   expect tab.attribute(css(".stage .trail.swing-3"), "points") == preview
   expect tab.attribute(css("{miniature(1)} .trail.swing-3"), "points") == preview
@@ -98,4 +99,11 @@ test "on a phone, the wall stays in view while a swing is adjusted" {
   tab.click(css(".cell:last-child"))
   expect tab.bounding_box(css("h1")).y < -200.0
     and 0.0 <= tab.bounding_box(css(miniature(9))).y < 20.0
+}
+
+test "a marker that would be under the ball can still be clicked" {
+  browser_only()
+  tab = open_tab("/")
+  tab.click(css(".landing.swing-3 text"))
+  expect strokes(tab) == "3"
 }

@@ -1,5 +1,5 @@
-.nudge-map { display: grid; grid-template-columns: auto minmax(0, 1fr); gap: 0.25rem; margin: 0; transition: opacity 0.2s }
-.stale { opacity: 0.35 }
+.nudge-map { display: grid; grid-template-columns: auto minmax(0, 1fr); gap: 0.25rem; margin: 0 }
+.faded .cells { opacity: 0.35 }
 
 figcaption { grid-column: 1 / -1; margin: 0 0 0.2rem; color: var(--quiet); font-size: 0.85rem; line-height: 1.3 }
 figcaption b { color: var(--chalk) }
@@ -8,7 +8,7 @@ figcaption b { color: var(--chalk) }
 .strength { writing-mode: vertical-rl; rotate: 180deg; text-align: center; white-space: nowrap }
 .aim { grid-column: 2; display: flex; justify-content: space-between }
 
-.cells { display: grid; grid-template-columns: repeat(11, minmax(0, 1fr)); gap: 2px }
+.cells { display: grid; grid-template-columns: repeat(11, minmax(0, 1fr)); gap: 2px; transition: opacity 0.2s }
 .cells > * { aspect-ratio: 1 }
 .cell {
   display: grid;
@@ -23,7 +23,8 @@ figcaption b { color: var(--chalk) }
 }
 .cell:hover { filter: brightness(1.3) }
 .holds { background: #23693f; color: var(--chalk) }
-.gains { background: var(--gold); color: var(--ink) }
+.gains { background: #7cc47f; color: var(--ink) }
+.best { background: var(--gold) }
 .loses { background: #4a1f1c; color: #f0b4ae }
 .sinks { border-radius: 50%; box-shadow: inset 0 0 0 1.5px var(--chalk) }
 .cell[aria-current] { background: var(--swing); color: var(--ink) }

@@ -5,15 +5,23 @@ import ./nudges { Nudge, nudges }
 pub view NudgeMap() {
   // This leaves out a change that's under way, since it takes too long to redo at every move.
   live cells = nudges(game.course, game.kept, game.selected)
+  live most_solved = @cells.filter_map(cell => cell?.card.solved).max() else 0
 
-  <figure class="nudge-map" class.stale={game.round != game.kept}>
+  <figure
+    class="nudge-map"
+    class.faded={game.round != game.kept or game.round.holes_using(game.selected).is_empty()}
+  >
     <figcaption>
       <b>"Fine-tune. "</b>"Each square shows how many holes that nudge would leave solved."
     </figcaption>
     <span class="axis strength">"weaker – stronger"</span>
     <div class="cells">
       for place, cell in @cells key place {
-        if cell is some(nudge) { <Cell nudge={nudge}/> } else { <span></span> }
+        if cell is some(nudge) {
+          <Cell nudge={nudge} most_solved={@most_solved}/>
+        } else {
+          <span></span>
+        }
       }
     </div>
     <span class="axis aim">
@@ -27,13 +35,14 @@ pub view NudgeMap() {
 }
 
 // These are left out of the tab order, since the sliders and the arrow keys do the same job.
-view Cell(nudge: Nudge) {
+view Cell(nudge: Nudge, most_solved: Int) {
   live gain = nudge.card.solved - game.kept_card.solved
   live label = "Aim {nudge.swing.aim}°, strength {nudge.swing.strength}: {nudge.card.solved} solved"
 
   <button
     class="plain cell"
     class.gains={@gain > 0}
+    class.best={@gain > 0 and nudge.card.solved == most_solved}
     class.holds={@gain == 0 and nudge.card.solved > 0}
     class.loses={@gain < 0}
     class.sinks={not game.route.is_holed and nudge.card.routes[game.hole_index].is_holed}

@@ -5,24 +5,6 @@ svg { display: block; width: 100%; overflow: visible }
 .played { opacity: 0.55; transition: opacity 0.3s }
 .played.solved { opacity: 1 }
 
-.preview {
-  fill: none;
-  stroke: var(--swing);
-  stroke-width: 8;
-  stroke-dasharray: 0 16;
-  stroke-linecap: round;
-  stroke-linejoin: round;
-  filter: drop-shadow(0 1px 1.5px #000a);
-  pointer-events: none;
-}
-
-.landing { cursor: pointer }
-.marker { fill: var(--swing); stroke: var(--ink); stroke-width: 3 }
-.landing text { fill: var(--ink); font-size: 31px; font-weight: 700; text-anchor: middle }
-.halo { fill: transparent }
-.landing:hover .halo { fill: #fff3 }
-.drops .halo { stroke: var(--gold); stroke-width: 7; animation: beckon 0.7s ease-in-out infinite alternate }
-
 .ring { width: 62%; aspect-ratio: 1; border: 2px solid var(--swing); border-radius: 50%; transition: width 0.15s }
 :global(.grip):hover .ring { width: 85%; background: #fff2 }
 .arrow { fill: none; stroke: white; stroke-opacity: 0.6; stroke-width: 6; stroke-linecap: round; stroke-linejoin: round }
@@ -30,10 +12,9 @@ svg { display: block; width: 100%; overflow: visible }
 .sunk { fill: #c9cfc6; animation: sink 0.3s ease-in }
 .spark { stroke: var(--swing); stroke-width: 8; stroke-linecap: round; opacity: 0; animation: fly 0.7s ease-out }
 
-@keyframes beckon { to { scale: 1.25; opacity: 0.5 } }
 @keyframes sink { from { scale: 1.45; fill: white } }
 @keyframes fly { from { opacity: 1 } to { translate: 0 -80px } }
 
 @media (prefers-reduced-motion: reduce) {
-  .drops .halo, .sunk, .spark { animation: none }
+  .sunk, .spark { animation: none }
 }

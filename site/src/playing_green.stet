@@ -1,11 +1,11 @@
 // The large picture of a hole: the strokes so far, and where each swing would send the ball next.
-import ./drawing { drawn, moved_to, percentages, picture_size, trail, view_box }
+import ./drawing { drawn, moved_to, percentages, picture_size, view_box }
 import ./game
 import ./green { Point }
 import ./grip { Grip }
+import ./previews { Previews }
 import ./scenery { Ball, Flag, Ground, Trail }
-import ./shot { energy_per_strength, hit, step_length }
-import ./swing { swing_numbers }
+import ./shot { energy_per_strength, step_length }
 
 // How far a point of strength rolls the ball on grass, in the picture's units.
 const roll_per_strength = drawn(step_length * energy_per_strength)
@@ -53,30 +53,6 @@ view Strokes() {
     <Sunk key={game.hole_index} at={game.hole.cup}/>
   } else {
     <Ball at={@shown.ball}/>
-  }
-}
-
-// All the lines come first, so that none of them crosses another swing's marker.
-view Previews() {
-  live shots = swing_numbers.map(
-    number => (number, hit(game.hole, game.route.ball, game.round.swings.get(number)))
-  )
-
-  for (number, shot) in @shots key number {
-    <polyline class="preview swing-{number}" points={trail(shot)}/>
-  }
-  for (number, shot) in @shots key number {
-    <g
-      class="landing swing-{number}"
-      class.drops={shot.is_holed}
-      transform={moved_to(if shot.is_holed { game.hole.cup } else { shot.end })}
-      role="presentation"
-      on.click={game.play_swing(number)}
-    >
-      <circle class="halo" r="48"/>
-      <circle class="marker" r="25"/>
-      <text y="11">"{number}"</text>
-    </g>
   }
 }
 

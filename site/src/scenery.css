@@ -28,6 +28,8 @@ path { stroke-linejoin: round }
   stroke-linejoin: round;
 }
 
+.lie { fill: var(--swing) }
+
 .ball { fill: white; pointer-events: none }
 .ball circle { scale: var(--ball-scale, 1) }
 .ball-shadow { fill: #0005 }

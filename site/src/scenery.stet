@@ -45,6 +45,7 @@ pub view Flag(at: Point, is_solved: Bool) {
 
 pub view Trail(shot: Shot, number: SwingNumber) {
   <polyline class="trail swing-{number}" points={trail(shot)}/>
+  <circle class="lie swing-{number}" transform={moved_to(shot.path[0].at)} r="12"/>
 }
 
 pub view Ball(at: Point) {

@@ -1,0 +1,21 @@
+.preview {
+  fill: none;
+  stroke: var(--swing);
+  stroke-width: 8;
+  stroke-dasharray: 0 16;
+  stroke-linecap: round;
+  stroke-linejoin: round;
+  filter: drop-shadow(0 1px 1.5px #000a);
+  pointer-events: none;
+}
+
+.landing { cursor: pointer }
+.pin { stroke: var(--ink); stroke-width: 3 }
+.marker { fill: var(--swing); stroke: var(--ink); stroke-width: 3 }
+.landing text { fill: var(--ink); font-size: 31px; font-weight: 700; text-anchor: middle }
+.halo { fill: transparent }
+.landing:hover .halo { fill: #fff3 }
+.drops .halo { stroke: var(--gold); stroke-width: 7; animation: beckon 0.7s ease-in-out infinite alternate }
+
+@keyframes beckon { to { scale: 1.25; opacity: 0.5 } }
+@media (prefers-reduced-motion: reduce) { .drops .halo { animation: none } }
