@@ -144,6 +144,11 @@ pub fn show_designers_round() {
   replay_wall()
 }
 
+pub fn start_over() {
+  keep(Round())
+  (@hole_index, @selected) = (0, 1)
+}
+
 pub fn undo_change() {
   keep_draft()
   var earlier = copy @kept

@@ -44,3 +44,40 @@ test "Undo can't reach into another course, or over another tab's strokes" {
   play(open_tab("/?course=2"), 2, [2])
   expect tab.is_disabled("Undo")
 }
+
+test "starting over clears the swings and the holes, and can be undone" {
+  tab = open_tab("/")
+  expect tab.is_disabled("Start this course over")
+  solve_three(tab)
+  tab.type("Aim", "0")
+  tab.click("Start this course over")
+  expect swings(tab) == ["30° · 30", "150° · 45", "270° · 60"]
+  expect tab.count(css(".wall .number, .lost")) == 0
+  tab.click("Undo")
+  expect tab.count(css(".wall .number")) == 12
+}
+
+// These are the shortest lists for the starting swings, which come to 41 against a par of 28.
+test "a whole course can be played, and leads on to the next" {
+  tab = open_tab("/")
+  tab.set_reduced_motion(true)
+  solve_three(tab)
+  rest: List<List<Int>> = [
+    [2, 2, 2, 3],
+    [2, 1, 2, 3, 2],
+    [1, 2, 2, 1, 3, 2],
+    [2, 3, 1, 2],
+    [2, 2, 1, 1, 1],
+    [1, 2, 3, 2, 2],
+  ]
+  for index, numbers in rest { play(tab, index + 4, numbers) }
+  expect totals(tab) == ["9 of 9", "41", "+13"]
+  expect tab.is_visible("All nine in 41 strokes! Can you get down to 28?")
+  tab.click("On to course 2")
+  expect totals(tab) == ["0 of 9", "0", "Even"] and tab.has_text(css(".stage h2"), "Hole 1")
+}
+
+test "nothing that's done at random makes the page panic" {
+  set_time_limit(2m)
+  open_tab("/").run_random_steps(80)
+}

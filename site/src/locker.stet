@@ -30,6 +30,8 @@ task name_course_in_address {
   router.replace("?course={@course_number}")
 }
 
+pub fn open_course(number: CourseNumber) { router.push("?course={number}") }
+
 pub fn save(changed: Round) {
   number = copy @course_number
   @locker.change(it => {

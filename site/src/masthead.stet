@@ -1,10 +1,10 @@
 // The bar along the top of the page.
 import icons { Icon }
-import router
 import ./course { last_course }
 import ./game
 import ./help { Help }
 import ./locker
+import ./round { Round }
 
 pub view Masthead() {
   var shows_help = false
@@ -25,6 +25,12 @@ pub view Masthead() {
       disabled={not game.can_redo}
       on.click={game.redo_change()}
     />
+    <Tool
+      label="Start this course over"
+      icon={icons.eraser}
+      disabled={game.round == Round()}
+      on.click={game.start_over()}
+    />
     <Tool label="How to play" icon={icons.circle_help} on.click={@shows_help = true}/>
   </header>
   if @shows_help { <Help on.close={@shows_help = false}/> }
@@ -36,14 +42,14 @@ view Courses(number: Int) {
       label="Previous course"
       icon={icons.chevron_left}
       disabled={number == 1}
-      on.click={router.push("?course={number - 1}")}
+      on.click={locker.open_course(number - 1)}
     />
     <span>"Course {number}"</span>
     <Tool
       label="Next course"
       icon={icons.chevron_right}
       disabled={number == last_course}
-      on.click={router.push("?course={number + 1}")}
+      on.click={locker.open_course(number + 1)}
     />
   </nav>
 }

@@ -6,7 +6,13 @@ import ./swing { SwingNumber, swing_numbers }
 pub view Secret() {
   var is_open = false
 
-  <button class="link" on.click={@is_open = true}>"Stuck? Borrow the designer's swings"</button>
+  <button class="link" on.click={@is_open = true}>
+    if game.card.is_complete() {
+      "See the designer's swings"
+    } else {
+      "Stuck? Borrow the designer's swings"
+    }
+  </button>
   if @is_open {
     <dialog.Dialog aria-label="The designer's swings" on.close={@is_open = false}>
       <div class="stack">
@@ -26,7 +32,7 @@ pub view Secret() {
           >
             "Show the whole solution"
           </button>
-          <button class="primary end" autofocus on.click={@is_open = false}>"Keep trying"</button>
+          <button class="primary end" autofocus on.click={@is_open = false}>"Keep mine"</button>
         </div>
       </div>
     </dialog.Dialog>

@@ -1,7 +1,9 @@
 // The hole that's being played, with its list of strokes and the buttons that add to it.
 import icons { Icon }
 import ./caddie
+import ./course { CourseNumber }
 import ./game
+import ./locker
 import ./playing_green { PlayingGreen }
 import ./route { max_strokes }
 import ./swing { swing_numbers }
@@ -62,12 +64,20 @@ view Advice(par: Int, wants_hint: Bool) {
         {words.advice(game.route, par, @unused)}
       }
     </p>
-    if game.shown_route.is_holed and game.next_unsolved(from: game.hole_index) is some(next) {
-      <button class="onward small" on.click={game.go_to(next)}>
-        "On to hole {next + 1}"<Icon name={icons.arrow_right}/>
-      </button>
-    }
+    if game.shown_route.is_holed { <Onward/> }
   </div>
+}
+
+view Onward() {
+  if game.next_unsolved(from: game.hole_index) is some(next) {
+    <button class="onward small" on.click={game.go_to(next)}>
+      "On to hole {next + 1}"<Icon name={icons.arrow_right}/>
+    </button>
+  } else if CourseNumber.of(locker.course_number + 1) is some(next) {
+    <button class="onward small" on.click={locker.open_course(next)}>
+      "On to course {next}"<Icon name={icons.arrow_right}/>
+    </button>
+  }
 }
 
 view Strokes() {

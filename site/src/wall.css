@@ -68,6 +68,10 @@ li { margin: 0 }
 .news.complete { color: var(--gold); font: 600 1.15rem/1.3 var(--font-heading) }
 .news.losses { color: var(--alarm); font-weight: 600 }
 
+ol.complete .miniature:not([aria-current]) { box-shadow: 0 0 0 1.5px var(--gold) }
+@keyframes cheer { 40% { translate: 0 -0.7rem; scale: 1.06 } }
+@media (prefers-reduced-motion: no-preference) { ol.complete li { animation: cheer 0.6s 2 } }
+
 /* On a phone, the wall is a strip that stays in view while a swing is adjusted further down. */
 @media (width < 720px) {
   .wall { display: contents }

@@ -12,8 +12,10 @@ import ./words
 pub view Wall() {
   <section class="wall" aria-label="The course">
     <Totals/>
-    <ol>
-      for index in 0..hole_count { <li><Miniature index={index}/></li> }
+    <ol class.complete={game.card.is_complete() and not game.is_rolling}>
+      for index in 0..hole_count {
+        <li style.animation-delay="{index * 70}ms"><Miniature index={index}/></li>
+      }
     </ol>
     <p
       class="news"
