@@ -1,4 +1,4 @@
-import test_tabs { browser_only, css, open_tab }
+import test_tabs { css, open_tab }
 import ./player { let_ball_stop, miniature, play, solve_three, standing, strokes, totals }
 
 with test_tabs
@@ -102,8 +102,9 @@ test "on a phone, the wall stays in view while a swing is adjusted" {
 }
 
 test "a marker that would be under the ball can still be clicked" {
-  browser_only()
   tab = open_tab("/")
+  expect not tab.bounding_box(css(".landing.swing-3 text"))
+    .overlaps(tab.bounding_box(css(".stage .grip")))
   tab.click(css(".landing.swing-3 text"))
   expect strokes(tab) == "3"
 }

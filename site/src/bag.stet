@@ -19,8 +19,6 @@ pub view Bag() {
 }
 
 view Choice(number: SwingNumber) {
-  live swing = game.round.swings.get(number)
-
   <button
     class="plain choice swing-{number}"
     aria-label="Adjust swing {number}"
@@ -28,7 +26,7 @@ view Choice(number: SwingNumber) {
     on.click={game.select(number)}
   >
     <b>"Swing {number}"</b>
-    <span>"{@swing.aim}° · {@swing.strength}"</span>
+    <span>{words.reading(game.round.swings.get(number))}</span>
   </button>
 }
 

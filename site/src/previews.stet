@@ -50,5 +50,5 @@ view Landing(number: SwingNumber, shot: Shot) {
 // Pins lean toward the middle of the picture, and each at its own angle.
 fn pin_head(number: SwingNumber) -> Point {
   is_high = game.route.ball.y < tiles_across * tile_size / 2
-  Point { x: (number - 2) * 6000, y: if is_high { 9000 } else { -9000 } }
+  Point { x: (2 - number) * 6000, y: if is_high { 9000 } else { -9000 } }
 }

@@ -2,6 +2,7 @@
 import widgets/dialog
 import ./game
 import ./swing { SwingNumber, swing_numbers }
+import ./words
 
 pub view Secret() {
   var is_open = false
@@ -20,11 +21,20 @@ pub view Secret() {
         <p>
           "This course was built around three swings that finish it in {game.course.total_par()} strokes. You can take them one at a time, in place of your own. Undo gives yours back."
         </p>
+        // Someone who has finished can compare, without giving up their own round.
+        if game.card.is_complete() {
+          <div class="loans">
+            for number in swing_numbers {
+              <b class="swing-{number}">{words.reading(game.course.designer_swings.get(number))}</b>
+            }
+          </div>
+        }
         <div class="loans">
           for number in swing_numbers { <Loan number={number} on.borrow={@is_open = false}/> }
         </div>
         <div class="row">
           <button
+            class="whole"
             on.click={
               game.show_designers_round()
               @is_open = false

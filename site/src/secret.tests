@@ -26,3 +26,12 @@ test "borrowing a swing changes that one alone, and keeps the lists" {
   tab.click(offer)
   expect tab.is_disabled("You have swing 2")
 }
+
+test "the designer's swings are only spelled out once the course is finished" {
+  tab = open_tab("/")
+  tab.click(offer)
+  expect tab.count(css(".loans b")) == 0
+  tab.click("Show the whole solution")
+  tab.click("See the designer's swings")
+  expect tab.texts(css(".loans b")) == ["51° · 29", "145° · 72", "284° · 46"]
+}

@@ -24,13 +24,14 @@ h2 small { margin-right: 0.3rem; color: var(--quiet); font: 600 0.95rem var(--fo
 .play:hover:enabled { filter: brightness(1.1) }
 .play:disabled { opacity: 0.25 }
 
-.record { display: flex; align-items: center; flex-wrap: wrap }
+.record { container-type: inline-size; display: flex; align-items: center; flex-wrap: wrap }
 .strokes { display: flex; gap: 0.25rem; margin: 0 auto 0 0; padding: 0; list-style: none }
 .strokes li { margin: 0 }
 .vacant { background: none; border: 1.5px dashed var(--line) }
 .spare { opacity: 0.4; text-decoration: line-through }
 
-@media (width < 1280px) {
+@container (width < 31rem) {
   .record :global(svg) { display: none }
-  .record button { padding-inline: 0.5rem }
+  .record button { padding-inline: 0.4rem }
+  .strokes { gap: 2px }
 }

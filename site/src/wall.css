@@ -92,9 +92,9 @@ ol.complete .miniature:not([aria-current]) { box-shadow: 0 0 0 1.5px var(--gold)
   }
   .miniature { --trail-width: 36; gap: 0; padding: 2px; border-radius: 0.4rem }
   .heading { font-size: 0.8rem; line-height: 1.1rem }
-  .heading span, .footing, .mark :global(svg) { display: none }
+  .heading span, .footing, .mark span, .solved .mark :global(svg) { display: none }
   .mark { top: 2px; right: 2px; padding: 0 0.28rem; font-size: 0.72rem; line-height: 1rem }
-  .lost .mark { padding: 0 2px; font-size: 0.6rem }
+  .lost .mark { padding: 0.1rem }
   /* It keeps to one line, so that the green can't move under a finger that's dragging. */
   .news, .news.complete { min-height: 0; font-size: min(0.9rem, 3.4vw); line-height: 1.2rem; white-space: nowrap }
 }

@@ -72,6 +72,8 @@ view Miniature(index: HoleIndex) {
     if @route.score() is some(strokes) {
       <span class="mark"><Icon name={icons.check}/>"{strokes}"</span>
     }
-    if @is_lost { <span class="mark"><Icon name={icons.x}/>"Lost"</span> }
+    if @is_lost {
+      <span class="mark"><Icon name={icons.x}/><span>"Lost"</span></span>
+    }
   </button>
 }

@@ -2,7 +2,7 @@
 import ./course { Course }
 import ./route { Route, max_strokes }
 import ./scorecard { Scorecard }
-import ./swing { SwingNumber }
+import ./swing { Swing, SwingNumber }
 
 // `unused` is a swing that no hole depends on yet, if the player has one in hand.
 pub fn advice(route: Route, par: Int, unused: SwingNumber?) -> Text {
@@ -61,6 +61,8 @@ pub fn news(card: Scorecard, course: Course, lost_holes: [Int]) -> Text {
 
   "All nine in {card.total} strokes! {challenge}"
 }
+
+pub fn reading(swing: Swing) -> Text { "{swing.aim}° · {swing.strength}" }
 
 pub fn usage(indexes: [Int]) -> Text {
   if indexes.is_empty() { "Not used yet, so shape it freely." } else { "Used on {holes(indexes)}." }
