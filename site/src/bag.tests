@@ -58,3 +58,12 @@ test "the controls move on to a swing that no hole uses yet" {
   tab.click("Adjust swing 1")
   expect tab.is_visible("Used on holes 1 and 4.") and tab.value("Aim") == "30"
 }
+
+test "a hand of the dial points along its swing" {
+  tab = open_tab("/")
+  set_swing(tab, 2, 217, 50)
+  tip = ["x2", "y2"].map(
+    name => (tab.attribute(css(".hand.swing-2"), name)?.to_float() else 0.0).round()
+  )
+  expect tip == [-30.0, 40.0]
+}

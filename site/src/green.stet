@@ -5,6 +5,7 @@
 
 pub const tile_size = 10_000
 pub const tiles_across = 9
+pub const green_size = tiles_across * tile_size
 
 // A position or a displacement, with y pointing down.
 pub data Point { x: Int, y: Int }
@@ -43,7 +44,7 @@ pub fn Green.tile_at(self, point: Point) -> Tile {
 
 // Whether the ball can be at this point.
 pub fn Green.is_open(self, point: Point) -> Bool {
-  claim if result { 0 <= point.x < 90_000 and 0 <= point.y < 90_000 }
+  claim if result { 0 <= point.x < green_size and 0 <= point.y < green_size }
 
   (x, y) = (point.x.floor_mod(tile_size), point.y.floor_mod(tile_size))
   match @tile_at(point) {

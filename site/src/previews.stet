@@ -1,7 +1,7 @@
 // Where each swing would send the ball from where it lies.
 import ./drawing { drawn, moved_to, trail }
 import ./game
-import ./green { Point, tile_size, tiles_across }
+import ./green { Point, green_size }
 import ./shot { Shot, hit }
 import ./swing { SwingNumber, swing_numbers }
 
@@ -49,6 +49,6 @@ view Landing(number: SwingNumber, shot: Shot) {
 
 // Pins lean toward the middle of the picture, and each at its own angle.
 fn pin_head(number: SwingNumber) -> Point {
-  is_high = game.route.ball.y < tiles_across * tile_size / 2
+  is_high = game.route.ball.y < green_size / 2
   Point { x: (2 - number) * 6000, y: if is_high { 9000 } else { -9000 } }
 }

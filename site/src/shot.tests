@@ -60,3 +60,9 @@ test "the path has the start, each bounce and the end" {
   expect shot.path.map(point => (point.at.x, point.energy))
     == [(15_000, 60), (599, 34), (20_999, 0)]
 }
+
+// The first step is the only place where floats are used.
+test "no aim is so near a tie that a browser's sine could round it the other way" {
+  (x, y) = Swing { aim: each(0..360), strength: 50 }.offset(F64(step_length))
+  expect [x, y].all(length => (length - length.round()).abs() < 0.4999)
+}
