@@ -108,3 +108,9 @@ test "a marker that would be under the ball can still be clicked" {
   tab.click(css(".landing.swing-3 text"))
   expect strokes(tab) == "3"
 }
+
+test "the previews start from where the ball lies now" {
+  tab = open_tab("/")
+  play(tab, 1, [3])
+  expect tab.attribute(css(".preview.swing-3"), "points") == "369.99,250 2,250 350,250"
+}

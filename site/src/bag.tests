@@ -24,7 +24,7 @@ test "the wall follows a slider before it's let go" {
   tab.click("Adjust swing 3")
   tab.point_at("Strength", 2.0, tab.bounding_box("Strength").height / 2.0)
   tab.pointer_down()
-  expect totals(tab)[0] == "1 of 9" and tab.count(css(".lost")) == 2
+  expect totals(tab) == ["1 of 9", "4", "+2"] and tab.count(css(".lost")) == 2
 }
 
 test "a hole that was never solved isn't called lost, and nor is one that's being replayed" {

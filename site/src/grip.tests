@@ -83,3 +83,23 @@ test "a touch that's interrupted changes nothing, and a second finger can't stea
   tab.cancel_touch()
   expect swings(tab) == untouched
 }
+
+test "a drag ends where it is if another swing is chosen meanwhile" {
+  tab = open_game()
+  grab(tab, ".dial .grip.swing-1")
+  move_on_dial(tab, 80.0, 0.0)
+  tab.press_in("Adjust swing 2", "enter")
+  move_on_dial(tab, 0.0, 60.0)
+  tab.pointer_up()
+  expect swings(tab) == ["90° · 80", untouched[1], untouched[2]]
+}
+
+test "a drag ends where it is if the window loses the focus" {
+  tab = open_game()
+  grab(tab, ".dial .grip.swing-1")
+  move_on_dial(tab, 80.0, 0.0)
+  tab.hide()
+  tab.show()
+  move_on_dial(tab, 0.0, 60.0)
+  expect swings(tab)[0] == "90° · 80" and tab.is_enabled("Undo")
+}

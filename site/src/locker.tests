@@ -1,5 +1,5 @@
 import test_tabs { css, open_tab }
-import ./player { play, set_swing, solve_three, strokes, swings, totals }
+import ./player { play, set_swing, solve_three, standing, strokes, swings, totals }
 
 with test_tabs
 
@@ -66,4 +66,12 @@ test "the game can be played when nothing can be saved" {
   tab.set_storage_full(true)
   solve_three(tab)
   expect totals(tab)[0] == "3 of 9"
+}
+
+test "a list that solved a hole on one course isn't called lost on another" {
+  tab = open_tab("/")
+  solve_three(tab)
+  tab.click("Next course")
+  play(tab, 2, [3, 2, 2])
+  expect standing(tab, 2) == "Hole 2, par 2, not solved"
 }
