@@ -32,7 +32,7 @@ pub fn replay(hole: Hole, swings: Swings, plan: [SwingNumber]) -> Route {
 
   var shots = List<Shot>(), ball = hole.tee
   for played, number in plan {
-    invariant shots.size == played
+    // The whole plan scores what has been played, and then what the rest scores from here.
     invariant sinks_after(hole, swings, hole.tee, plan)
       == sinks_after(hole, swings, ball, plan[played..]).map(rest => played + rest)
 

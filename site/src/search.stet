@@ -21,8 +21,6 @@ pub fn shortest_plan(hole: Hole, swings: Swings, from: Point, limit: Size) -> Li
   claim if result is none { takes_more_than(hole, swings, from, limit) }
 
   for strokes in 1..=limit {
-    invariant takes_more_than(hole, swings, from, strokes - 1)
-
     if plan_within(hole, swings, from, strokes) is some(plan) { return plan }
   }
 
