@@ -45,6 +45,8 @@ pub fn Green.tile_at(self, point: Point) -> Tile {
 // Whether the ball can be at this point.
 pub fn Green.is_open(self, point: Point) -> Bool {
   claim if result { 0 <= point.x < green_size and 0 <= point.y < green_size }
+  claim if @tile_at(point) == :wall { not result }
+  claim if @tile_at(point) == :grass { result }
 
   (x, y) = (point.x.floor_mod(tile_size), point.y.floor_mod(tile_size))
   match @tile_at(point) {

@@ -24,11 +24,21 @@ pub fn Route.score(self) -> Int? {
   if @is_holed { @shots.size } else { none }
 }
 
+spec fn lie_after(hole: Hole, shots: [Shot]) -> Point { shots.last()?.end else hole.tee }
+
 pub fn replay(hole: Hole, swings: Swings, plan: [SwingNumber]) -> Route {
   claim result.score() == sinks_after(hole, swings, hole.tee, plan)
   claim result.is_holed or result.shots.size == plan.size
   claim hole.green.is_open(result.ball)
-  claim if result.is_holed { result.ball.is_within(cup_radius, hole.cup) }
+  claim result.is_holed == (plan.size > 0 and result.ball.is_within(cup_radius, hole.cup))
+
+  // Each shot is the swing that the plan names, hit from where the one before it ended.
+  claim result.shots.size <= plan.size
+  claim every stroke, shot in result.shots {
+    shot == hit(hole, lie_after(hole, result.shots[..stroke]), swings.get(plan[stroke]))
+  }
+
+  claim result.ball == lie_after(hole, result.shots)
 
   var shots = List<Shot>(), ball = hole.tee
   for played, number in plan {

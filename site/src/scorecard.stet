@@ -19,9 +19,16 @@ pub fn Scorecard.new(course: Course, round: Round) -> Scorecard {
     result.routes[index].score() == round.strokes_on(course, index)
   }
 
-  // Nobody is told that a hole is solved when the ball is somewhere else.
+  // The shots that are there to be drawn are those of the same replay.
   claim every index, route in result.routes {
-    if route.is_holed { route.ball.is_within(cup_radius, course.holes[index].cup) }
+    route == replay(course.holes[index], round.swings, round.plans[index])
+  }
+
+  // Nobody is told that a hole is solved when the ball is somewhere else, or that it isn't when
+  // they've hit the ball into the cup.
+  claim every index, route in result.routes {
+    route.is_holed
+      == (round.plans[index].size > 0 and route.ball.is_within(cup_radius, course.holes[index].cup))
   }
 
   var routes = List<Route>()

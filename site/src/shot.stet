@@ -29,7 +29,15 @@ pub fn hit(hole: Hole, from: Point, swing: Swing) -> Shot {
     every point in result.path { hole.green.is_open(point.at) }
   }
 
-  claim if result.is_holed { result.end.is_within(cup_radius, hole.cup) }
+  // A ball that drops is in the cup, and one that comes to rest in the cup drops.
+  claim result.is_holed == result.end.is_within(cup_radius, hole.cup)
+
+  // The path runs from where the ball lay to where it ends. It ends when the ball has no energy
+  // left, or drops with little enough.
+  claim result.path.first() == Waypoint { at: from, energy: swing.strength * energy_per_strength }
+  claim result.path.last() is some(stop)
+    and stop.at == result.end
+    and 0 <= stop.energy <= if result.is_holed { max_sinking_energy } else { 0 }
 
   var ball = Motion { at: from, heading: first_step(swing) }
   var energy: Int = swing.strength * energy_per_strength

@@ -55,6 +55,13 @@ test "the ball drops unless it stops short or is going too fast" (strength: swin
   expect is_holed == (48 <= strength <= 65 or 73 <= strength <= 90)
 }
 
+test "a ball that stops on the rim drops, and one that stops just short doesn't" {
+  // A strength of 25 rolls 30,000, and the rim is 3,400 before the cup at 75,000.
+  swing = Swing { aim: 90, strength: 25 }
+  expect hit(open_hole(), Point { x: 41_600, y: 75_000 }, swing).is_holed
+  expect not hit(open_hole(), Point { x: 41_599, y: 75_000 }, swing).is_holed
+}
+
 test "the path has the start, each bounce and the end" {
   shot = hit(open_hole(), tile_center(1, 4), Swing { aim: 270, strength: 30 })
   expect shot.path.map(point => (point.at.x, point.energy))
