@@ -26,6 +26,16 @@ pub type Course {
 
 // This is the only way to make a course, so a designer's work is always played before it's used.
 pub fn Course.checked(take holes: List<Hole>, swings: Swings, take plans: List<Plan>) -> Course? {
+  claim (result is not none) == (
+    holes.size == hole_count and plans.size == hole_count and every index, plan in plans {
+      sinks_after(holes[index], swings, holes[index].tee, plan) == plan.size
+    }
+  )
+
+  claim if result is some(course) {
+    course.holes == holes and course.designer_swings == swings and course.designer_plans == plans
+  }
+
   if holes.size != hole_count or plans.size != hole_count { return none }
   for index, plan in plans {
     if replay(holes[index], swings, plan).score() != plan.size { return none }
@@ -34,6 +44,15 @@ pub fn Course.checked(take holes: List<Hole>, swings: Swings, take plans: List<P
   Course { holes, designer_swings: swings, designer_plans: plans }
 }
 
-pub fn Course.par(self, index: HoleIndex) -> Int { @designer_plans[index].size }
+pub fn Course.par(self, index: HoleIndex) -> Int {
+  claim result
+    == sinks_after(@holes[index], @designer_swings, @holes[index].tee, @designer_plans[index])
 
-pub fn Course.total_par(self) -> Int { @designer_plans.sum(plan => plan.size) }
+  @designer_plans[index].size
+}
+
+pub fn Course.total_par(self) -> Int {
+  claim result == hole_indexes.sum(index => @par(index))
+
+  @designer_plans.sum(plan => plan.size)
+}

@@ -34,7 +34,21 @@ pub fn Round.with_swing(self, number: SwingNumber, swing: Swing) -> Round {
   Round { swings, plans: @plans }
 }
 
+pub proof fn adjusting_is_safe(course: Course, round: Round, number: SwingNumber, swing: Swing) {
+  spec adjusted = round.with_swing(number, swing)
+
+  // A hole that doesn't use a swing is never harmed by a change to it.
+  claim every index: HoleIndex {
+    round.holes_using(number).has(index)
+      or adjusted.strokes_on(course, index) == round.strokes_on(course, index)
+  }
+
+  claim adjusted.with_swing(number, round.swings.get(number)) == round
+}
+
 pub fn Round.holes_using(self, number: SwingNumber) -> List<HoleIndex> {
+  claim every index: HoleIndex { result.has(index) == @plans[index].has(number) }
+
   hole_indexes.filter(index => @plans[index].has(number))
 }
 

@@ -1,5 +1,5 @@
 // The result of replaying a whole round with the swings that it has now.
-import ./course { Course, hole_count }
+import ./course { Course, hole_count, hole_indexes }
 import ./round { Round }
 import ./route { Route, replay }
 import ./shot { cup_radius }
@@ -40,12 +40,33 @@ pub fn Scorecard.new(course: Course, round: Round) -> Scorecard {
   }
 }
 
-pub fn Scorecard.is_complete(self) -> Bool { @solved == hole_count }
+pub fn Scorecard.is_complete(self) -> Bool {
+  claim result == @routes.all(route => route.is_holed)
+
+  @solved == hole_count
+}
+
+// The par of those that are solved among the first few holes.
+spec fn Scorecard.solved_par(self, course: Course, holes: Int) -> Int {
+  hole_indexes.sum(index => if index < holes and @routes[index].is_holed {
+    course.par(index)
+  } else {
+    0
+  })
+}
 
 // How far the total is over par, counting the par of the solved holes alone.
 pub fn Scorecard.over_par(self, course: Course) -> Int {
+  claim result == @total - @solved_par(course, hole_count)
+
+  // A hole that isn't solved is never a way to get under par.
+  claim if @solved == 0 { result == 0 }
+  claim if @is_complete() { result == @total - course.total_par() }
+
   var over = 0
   for index, route in @routes {
+    invariant over == @routes[..index].sum(done => done.score() else 0) - @solved_par(course, index)
+
     if route.score() is some(strokes) { over += strokes - course.par(index) }
   }
 
