@@ -1,9 +1,9 @@
 import ./fixtures { open_hole, square_swings }
-import ./route { Plan, replay }
 import ./swing { Swing }
+import ./words { hint_text }
 
 fn hint_after(plan: Plan, swings: Swings = square_swings) -> Text {
-  hint(open_hole(), swings, replay(open_hole(), swings, plan))
+  hint_text(hint(open_hole(), swings, plan))
 }
 
 expect hint_after([]) == "Play swing 1 next, and you can finish in 2."

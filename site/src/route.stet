@@ -40,11 +40,23 @@ pub fn replay(hole: Hole, swings: Swings, plan: [SwingNumber]) -> Route {
 
   claim result.ball == lie_after(hole, result.shots)
 
+  // If the ball is still out, more strokes carry on from where it lies.
+  claim if not result.is_holed {
+    every more: List<SwingNumber> {
+      sinks_after(hole, swings, hole.tee, plan + more)
+        == sinks_after(hole, swings, result.ball, more).map(rest => plan.size + rest)
+    }
+  }
+
   var shots = List<Shot>(), ball = hole.tee
   for played, number in plan {
     // The whole plan scores what has been played, and then what the rest scores from here.
     invariant sinks_after(hole, swings, hole.tee, plan)
       == sinks_after(hole, swings, ball, plan[played..]).map(rest => played + rest)
+    invariant every more: List<SwingNumber> {
+      sinks_after(hole, swings, hole.tee, plan + more)
+        == sinks_after(hole, swings, ball, plan[played..] + more).map(rest => played + rest)
+    }
 
     shot = hit(hole, ball, swings.get(number))
     ball = shot.end

@@ -59,7 +59,7 @@ view Advice(par: Int, wants_hint: Bool) {
   <div class="advice" class.solved={game.shown_route.is_holed and not wants_hint}>
     <p role="status">
       if wants_hint {
-        {caddie.hint(game.hole, game.round.swings, game.route)}
+        {words.hint_text(caddie.hint(game.hole, game.round.swings, game.plan))}
       } else if not game.is_rolling {
         {words.advice(game.route, par, @unused)}
       }

@@ -1,4 +1,5 @@
 // The sentences that describe how a round is going.
+import ./caddie { Hint }
 import ./course { Course }
 import ./route { Route, max_strokes }
 import ./scorecard { Scorecard }
@@ -17,6 +18,15 @@ pub fn advice(route: Route, par: Int, unused: SwingNumber?) -> Text {
   }
 
   "The dots show where each swing would go. {left.with_noun("stroke")} left."
+}
+
+pub fn hint_text(hint: Hint) -> Text {
+  match hint {
+    :out_of_reach => "These swings can't finish this hole in {max_strokes} strokes. Adjust one."
+    :unbeatable => "These swings can't do it in fewer strokes."
+    :carry_on(next, strokes) => "Play swing {next} next, and you can finish in {strokes}."
+    :restart(first, strokes) => "Restart with swing {first}, and you can finish in {strokes}."
+  }
 }
 
 fn verdict(strokes: Int, par: Int) -> Text {
