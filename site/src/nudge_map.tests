@@ -27,3 +27,15 @@ test "the map marks the nudges that would turn a near miss into a solution" {
   tab.click("Aim 151°, strength 55: 1 solved")
   expect swings(tab)[0] == "151° · 55" and tab.is_visible("A hole in one!")
 }
+
+test "the squares lie as the axes say, with the swing in the middle" {
+  tab = open_tab("/")
+  set_swing(tab, 1, 2, 97)
+  middle = tab.bounding_box(css(".cell[aria-current]"))
+  weaker = tab.bounding_box("Aim 2°, strength 93: 0 solved")
+  left = tab.bounding_box("Aim 357°, strength 97: 0 solved")
+  expect tab.name_of(css(".cell[aria-current]")) == "Aim 2°, strength 97: 0 solved"
+  expect weaker.x == middle.x and weaker.y > middle.y
+  expect left.y == middle.y and left.x < middle.x
+  expect tab.count(css(".cell")) == 44
+}
