@@ -1,17 +1,19 @@
 // Which course is open, and the rounds that this browser has saved.
-import json { Json }
 import router
 import storage
 import ./course { CourseNumber }
 import ./round { Round }
-
-data Locker { rounds: Map<CourseNumber, Round> = Map(), last_played: CourseNumber = 1 }
-Locker is Json
+import ./saved_rounds { SavedRounds, read_saved }
 
 // This counts the times that another tab has changed what's saved.
 pub var outside_changes = 0
 
-live locker = storage.slot("rounds", Locker {}, on.outside_change: @outside_changes += 1)
+live locker = storage.slot(
+  "rounds",
+  SavedRounds {},
+  from_text: read_saved,
+  on.outside_change: @outside_changes += 1,
+)
 
 // It's read once, so that playing in one tab doesn't move another to a different course.
 var default_course: CourseNumber = @locker.value.last_played

@@ -1,4 +1,4 @@
-import test_tabs { css, open_tab }
+import test_tabs { BrowserTab, css, open_tab }
 import ./player { play, set_swing, solve_three, standing, strokes, swings, totals }
 
 with test_tabs
@@ -59,6 +59,38 @@ test "the game can be played when what's saved is damaged" {
   tab.reload()
   play(tab, 1, [1, 1, 2, 2])
   expect totals(tab)[0] == "1 of 9"
+}
+
+fn saved_text(tab: BrowserTab) -> Text { tab.stored(:local, "rounds") else "" }
+
+test "a damaged round costs no other course its round, and its text is kept" {
+  tab = open_tab("/")
+  solve_three(tab)
+  damaged = saved_text(tab).replace(`}]],"last_played"`, `}],[2,{"plans":[[4]]}]],"last_played"`)
+  expect damaged != saved_text(tab)
+  tab.store(:local, "rounds", damaged)
+  tab.reload()
+  expect totals(tab) == ["3 of 9", "12", "+5"]
+  play(tab, 4, [1])
+  tab.reload()
+  expect totals(tab) == ["3 of 9", "12", "+5"] and strokes(tab) == "1"
+  expect tab.stored(:local, "rounds.replaced") == damaged
+
+  tab.click("Next course")
+  play(tab, 1, [2])
+  tab.reload()
+  expect tab.texts(css(".wall .number")) == ["2"]
+}
+
+test "a save that can't be read at all is set aside before it's replaced" {
+  tab = open_tab("/")
+  solve_three(tab)
+  cut_short = saved_text(tab).first_bytes(100)
+  tab.store(:local, "rounds", cut_short)
+  tab.reload()
+  play(tab, 4, [1])
+  expect tab.texts(css(".wall .number")) == ["1"]
+  expect tab.stored(:local, "rounds.unread") == cut_short
 }
 
 test "the game can be played when nothing can be saved" {
