@@ -19,7 +19,7 @@ live locker = storage.slot(
 var default_course: CourseNumber = @locker.value.last_played
 
 pub live course_number: CourseNumber = course_in_address() else @default_course
-pub live round = @locker.value.rounds.get(@course_number) else Round()
+pub live round = @locker.value.round(@course_number)
 
 fn course_in_address() -> CourseNumber? {
   CourseNumber.of(try (try router.query("course")).to_int())
@@ -35,9 +35,6 @@ task name_course_in_address {
 pub fn open_course(number: CourseNumber) { router.push("?course={number}") }
 
 pub fn save(changed: Round) {
-  number = copy @course_number
-  @locker.change(it => {
-    it.rounds[number] = changed
-    it.last_played = number
-  })
+  (number, seen) = (copy @course_number, copy @round)
+  @locker.change(it => it.keep(number, seen, changed))
 }

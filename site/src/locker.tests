@@ -1,7 +1,9 @@
 import test_tabs { BrowserTab, css, open_tab }
-import ./player { play, set_swing, solve_three, standing, strokes, swings, totals }
+import ./player { miniature, play, set_swing, solve_three, standing, strokes, swings, totals }
 
 with test_tabs
+
+fn saved_text(tab: BrowserTab) -> Text { tab.stored(:local, "rounds") else "" }
 
 test "a round is still there after a reload, which opens its first unsolved hole" {
   tab = open_tab("/")
@@ -53,6 +55,36 @@ test "two tabs that take turns don't lose each other's strokes" {
   expect strokes(elsewhere) == "3"
 }
 
+// Plays hole 1 and weakens swing 3 as another tab would, at the same moment as this tab's next
+// move.
+fn play_elsewhere_unheard(tab: BrowserTab) {
+  theirs = saved_text(tab)
+    .replace(`"plans":[[],`, `"plans":[[1,1,2,2],`)
+    .replace(`"strength":60`, `"strength":59`)
+  tab.store(:local, "rounds", theirs, is_heard: false)
+}
+
+test "two tabs that play at the same moment both keep their work" {
+  tab = open_tab("/")
+  play(tab, 4, [2])
+  play_elsewhere_unheard(tab)
+  play(tab, 4, [3])
+  expect tab.texts(css(".wall .number")) == ["1", "1", "2", "2", "2", "3"]
+  expect totals(tab) == ["1 of 9", "4", "+2"] and swings(tab)[2] == "270° · 59"
+  expect tab.is_disabled("Undo")
+}
+
+test "a move can't erase what another tab saved at the same moment" {
+  tab = open_tab("/")
+  play(tab, 4, [2])
+  play(tab, 1, [])
+  play_elsewhere_unheard(tab)
+  tab.click(each("Play swing 3", "Undo", "Start this course over"))
+  expect tab.texts(css("{miniature(1)} .number")) == ["1", "1", "2", "2"]
+  expect swings(tab)[2] == "270° · 59"
+  expect tab.is_disabled("Undo") and tab.is_disabled("Redo")
+}
+
 test "the game can be played when what's saved is damaged" {
   tab = open_tab("/")
   tab.store(:local, "rounds", `{"rounds":[[1,{"plans":[[4]]}]]}`)
@@ -60,8 +92,6 @@ test "the game can be played when what's saved is damaged" {
   play(tab, 1, [1, 1, 2, 2])
   expect totals(tab)[0] == "1 of 9"
 }
-
-fn saved_text(tab: BrowserTab) -> Text { tab.stored(:local, "rounds") else "" }
 
 test "a damaged round costs no other course its round, and its text is kept" {
   tab = open_tab("/")

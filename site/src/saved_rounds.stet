@@ -1,10 +1,47 @@
-// The rounds that a browser has saved, and how they're read back.
+// The rounds that a browser has saved, and how they're changed and read back.
 import json { Json, RawJson }
-import ./course { CourseNumber }
+import ./course { CourseNumber, hole_count }
 import ./round { Round }
+import ./swing { SwingNumber, swing_numbers }
 
 pub data SavedRounds { rounds: Map<CourseNumber, Round> = Map(), last_played: CourseNumber = 1 }
 pub SavedRounds is Json { is_saved = true }
+
+pub fn SavedRounds.round(self, number: CourseNumber) -> Round {
+  @rounds.get(number) else Round()
+}
+
+// Saves a player's change to the round that they had `seen`. Another tab may have saved that round
+// since, and whichever swings and lists it changed stay as it left them.
+pub fn SavedRounds.keep(edit self, number: CourseNumber, seen: Round, changed: Round) {
+  spec newest = (old @rounds).get(number) else seen
+  claim @last_played == number
+  claim every other: CourseNumber { other == number or @rounds.get(other) == (old @rounds).get(other) }
+  claim if newest == seen { @round(number) == changed }
+  claim every index in 0..hole_count {
+    source = if newest.plans[index] == seen.plans[index] { changed } else { newest }
+    @round(number).plans[index] == source.plans[index]
+  }
+
+  claim every swing: SwingNumber {
+    source = if newest.swings.get(swing) == seen.swings.get(swing) { changed } else { newest }
+    @round(number).swings.get(swing) == source.swings.get(swing)
+  }
+
+  var merged = copy (@rounds.get(number) else seen)
+  for index in 0..hole_count {
+    if merged.plans[index] == seen.plans[index] { merged.plans[index] = changed.plans[index] }
+  }
+
+  for swing in swing_numbers {
+    if merged.swings.get(swing) == seen.swings.get(swing) {
+      merged.swings.set(swing, changed.swings.get(swing))
+    }
+  }
+
+  @rounds[number] = merged
+  @last_played = number
+}
 
 // The same text, with each of its parts still to be read.
 data Parts { rounds: List<RawJson> = [], last_played: RawJson? = none }
