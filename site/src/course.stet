@@ -26,11 +26,10 @@ pub type Course {
 
 // This is the only way to make a course, so a designer's work is always played before it's used.
 pub fn Course.checked(take holes: List<Hole>, swings: Swings, take plans: List<Plan>) -> Course? {
-  claim (result is not none) == (
-    holes.size == hole_count and plans.size == hole_count and every index, plan in plans {
+  claim (result is not none)
+    == (holes.size == hole_count and plans.size == hole_count and every index, plan in plans {
       sinks_after(holes[index], swings, holes[index].tee, plan) == plan.size
-    }
-  )
+    })
 
   claim if result is some(course) {
     course.holes == holes and course.designer_swings == swings and course.designer_plans == plans

@@ -3,9 +3,9 @@ import extra/undo
 import ./course { HoleIndex, hole_indexes }
 import ./designer { design }
 import ./locker
+import ./losses { Solutions }
 import ./motion
 import ./round { Round, designers_round }
-import ./route { Plan }
 import ./scorecard { Scorecard }
 import ./swing { Swing, SwingNumber, swing_numbers }
 import ./timing { duration, so_far }
@@ -16,9 +16,7 @@ pub var hole_index: HoleIndex = 0
 pub var selected: SwingNumber = 1
 var draft: Swing? = none
 
-// The list that was last seen to finish each hole. It's only for pointing out what a change broke.
-var once_solved = Map<Int, Plan>()
-
+var once_solved = Solutions()
 var history = undo.History<Round>.new()
 
 pub live course = design(locker.course_number)
@@ -27,7 +25,7 @@ pub live round = if @draft is some(swing) { @kept.with_swing(@selected, swing) }
 pub live card = Scorecard(@course, @round)
 pub live kept_card = Scorecard(@course, @kept)
 
-pub live lost_holes = hole_indexes.filter(is_lost)
+pub live lost_holes = @once_solved.lost_holes(@round, @card)
 
 pub live hole = @course.holes[@hole_index]
 pub live plan = @round.plans[@hole_index]
@@ -44,9 +42,16 @@ task open_course {
 
   motion.stop()
   @draft = none
-  @once_solved = Map()
+  @once_solved = Solutions()
   @history.clear()
   @hole_index = next_unsolved(from: 0) else 0
+}
+
+// This follows the saved round, so that it also sees the holes that another tab solves.
+task note_solutions {
+  restart on locker.course_number, @kept
+
+  @once_solved.note(@kept, @kept_card)
 }
 
 // Undo mustn't erase what was played in another tab.
@@ -62,11 +67,6 @@ pub fn next_unsolved(from: Int) -> HoleIndex? {
   unsolved.first_where(index => index >= from) else unsolved.first()
 }
 
-fn is_lost(index: HoleIndex) -> Bool {
-  not @card.routes[index].is_holed
-    and (@kept_card.routes[index].is_holed or @once_solved.get(index) == @round.plans[index])
-}
-
 // Makes a change that can be undone.
 fn keep(changed: Round) {
   if changed != @kept { @history.record(@kept) }
@@ -74,10 +74,6 @@ fn keep(changed: Round) {
 }
 
 fn save(changed: Round) {
-  for index, old_route in @kept_card.routes {
-    if old_route.is_holed { @once_solved[index] = @kept.plans[index] }
-  }
-
   motion.stop()
   locker.save(changed)
   @draft = none

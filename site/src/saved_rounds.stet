@@ -7,16 +7,17 @@ import ./swing { SwingNumber, swing_numbers }
 pub data SavedRounds { rounds: Map<CourseNumber, Round> = Map(), last_played: CourseNumber = 1 }
 pub SavedRounds is Json { is_saved = true }
 
-pub fn SavedRounds.round(self, number: CourseNumber) -> Round {
-  @rounds.get(number) else Round()
-}
+pub fn SavedRounds.round(self, number: CourseNumber) -> Round { @rounds.get(number) else Round() }
 
 // Saves a player's change to the round that they had `seen`. Another tab may have saved that round
 // since, and whichever swings and lists it changed stay as it left them.
 pub fn SavedRounds.keep(edit self, number: CourseNumber, seen: Round, changed: Round) {
   spec newest = (old @rounds).get(number) else seen
   claim @last_played == number
-  claim every other: CourseNumber { other == number or @rounds.get(other) == (old @rounds).get(other) }
+  claim every other: CourseNumber {
+    other == number or @rounds.get(other) == (old @rounds).get(other)
+  }
+
   claim if newest == seen { @round(number) == changed }
   claim every index in 0..hole_count {
     source = if newest.plans[index] == seen.plans[index] { changed } else { newest }
