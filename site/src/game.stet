@@ -6,6 +6,7 @@ import ./locker
 import ./losses { Solutions }
 import ./motion
 import ./round { Round, designers_round }
+import ./route { replay }
 import ./scorecard { Scorecard }
 import ./swing { Swing, SwingNumber, swing_numbers }
 import ./timing { duration, so_far }
@@ -36,6 +37,24 @@ pub live can_play = @round.can_play(@course, @hole_index)
 pub live can_undo = @history.can_undo()
 pub live can_redo = @history.can_redo()
 pub live selected_swing = @round.swings.get(@selected)
+
+// What the views draw is the replay of the swings and lists that the player has now. Proofs can't
+// read vars, so these are checked after each event in every page test.
+tested claim @round.plans == locker.round.plans
+
+tested claim every number in swing_numbers {
+  @round.swings.get(number)
+    == if number == @selected and @draft is some(swing) {
+      swing
+    } else {
+      locker.round.swings.get(number)
+    }
+}
+
+tested claim @card == Scorecard(@course, @round)
+tested claim @kept_card == Scorecard(@course, locker.round)
+tested claim @route == replay(@course.holes[@hole_index], @round.swings, @round.plans[@hole_index])
+tested claim @is_rolling or @shown_route == @route
 
 task open_course {
   restart on locker.course_number
@@ -114,6 +133,8 @@ pub fn select(number: SwingNumber) {
 
 // Replays the course with the selected swing changed, until the draft is kept or dropped.
 pub fn try_swing(swing: Swing) {
+  claim never uses Storage.set
+
   motion.stop()
   @draft = if swing == @kept.swings.get(@selected) { none } else { swing }
 }
@@ -128,7 +149,11 @@ fn replay_wall() {
   motion.replay_wall(@card.routes.map(each_route => duration(each_route.shots)).max() else 0.0)
 }
 
-pub fn drop_draft() { @draft = none }
+pub fn drop_draft() {
+  claim never uses Storage.set
+
+  @draft = none
+}
 
 pub fn adjust(swing: Swing) {
   try_swing(swing)
