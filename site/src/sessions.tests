@@ -1,0 +1,303 @@
+// Plays generated sessions on the page and on a plain model of README.md's rules, and compares all
+// that's shown and saved after each step. The model shares only the courses and a single stroke's
+// physics with the game.
+import json
+import test_tabs { BrowserTab, css, open_blank_tab, open_tab, wait }
+import ./course { Course }
+import ./designer { design }
+import ./drawing { trail }
+import ./player { miniature, standing, strokes, swings, totals }
+import ./shot { Shot, hit }
+import ./swing { Swing, SwingNumber }
+
+with test_tabs
+
+// Few holes, so that steps often meet.
+type Near = Int where 0 <= it < 3
+
+type Step =
+  | play(Near, SwingNumber)
+  | take_back(Near)
+  | hold_arrow(SwingNumber)
+  | let_go
+  | turn(SwingNumber)
+  | turn_back(SwingNumber)
+  | undo
+  | redo
+  | start_over
+  | take_back_elsewhere(Near)
+  | turn_elsewhere(SwingNumber)
+  | reload
+  | switch_course
+
+type Steps = List<Step> where it.size <= 14
+
+data Card { swings: List<Swing>, lists: List<List<Int>> }
+
+const blank = Card {
+  swings: [
+    Swing { aim: 30, strength: 30 },
+    Swing { aim: 150, strength: 45 },
+    Swing { aim: 270, strength: 60 },
+  ],
+  lists: [[], [], [], [], [], [], [], [], []],
+}
+
+// On course 1, three holes are solved, and one is begun.
+const begun = Card {
+  ..blank,
+  lists: [[1, 1, 2, 2], [3, 2, 2], [3, 1, 1, 1, 1], [], [2, 1], [], [], [], []],
+}
+
+// `held` is a swing that's being changed, which is shown but isn't yet saved.
+data Model {
+  courses: List<Course>,
+  course: Int = 0,
+  saved: List<Card> = [begun, begun],
+  held: (Int, Swing)? = none,
+  is_arrow_down: Bool = false,
+  past: List<Card> = [],
+  future: List<Card> = [],
+  solved_by: Map<Int, List<Int>> = Map(),
+}
+
+fn Model.shown(self) -> Card {
+  var card = copy @saved[@course]
+  if @held is some((number, swing)) { card.swings[number - 1] = swing }
+  card
+}
+
+fn Model.shots(self, card: Card, index: Int) -> List<Shot> {
+  hole = @courses[@course].holes[index]
+  var shots = List<Shot>()
+  for number in card.lists[index] {
+    if shots.last()?.is_holed == true { break }
+    shots.push(hit(hole, shots.last()?.end else hole.tee, card.swings[number - 1]))
+  }
+
+  shots
+}
+
+fn Model.is_solved(self, card: Card, index: Int) -> Bool {
+  @shots(card, index).last()?.is_holed == true
+}
+
+fn Model.save(edit self, card: Card) { (@saved[@course], @held) = (card, none) }
+
+fn Model.change_to(edit self, card: Card) {
+  if card != @saved[@course] {
+    @past.push(@saved[@course])
+    @future.clear()
+  }
+
+  @save(card)
+}
+
+fn Model.let_go(edit self) { @change_to(@shown()) }
+
+fn Model.note_solutions(edit self) {
+  for index in 0..9 {
+    if @is_solved(@saved[@course], index) { @solved_by[index] = @saved[@course].lists[index] }
+  }
+}
+
+fn Model.taken_back(self, take card: Card, index: Int) -> Card {
+  card.lists[index].truncate(max(@shots(card, index).size - 1, 0))
+  card
+}
+
+fn turned(take card: Card, number: Int, degrees: Int) -> Card {
+  card.swings[number - 1].aim = (card.swings[number - 1].aim + 360 + degrees) % 360
+  card
+}
+
+fn Model.hear_of(edit self, card: Card) {
+  if card != @saved[@course] { (@past, @future) = ([], []) }
+  @saved[@course] = card
+}
+
+fn Model.open(edit self, course: Int) {
+  (@course, @held, @past, @future, @solved_by) = (course, none, [], [], Map())
+}
+
+fn press(tab: BrowserTab, index: Int, key: Str) {
+  tab.click(css(miniature(index + 1)))
+  tab.press(key)
+}
+
+fn set_aim(tab: BrowserTab, number: Int, card: Card) {
+  tab.click("Adjust swing {number}")
+  tab.type("Aim", "{card.swings[number - 1].aim}")
+}
+
+fn Model.take_step(edit self, tab: BrowserTab, step: Step) {
+  match step {
+    :play(index, number) => {
+      press(tab, index, "{number}")
+      var card = @shown()
+      if card.lists[index].size < 6 and not @is_solved(card, index) {
+        card.lists[index].push(number)
+        @change_to(card)
+      }
+    }
+    :take_back(index) => {
+      press(tab, index, "backspace")
+      @change_to(@taken_back(@shown(), index))
+    }
+    :hold_arrow(number) => {
+      @take_step(tab, :let_go)
+      tab.click("Adjust swing {number}")
+      tab.key_down("right")
+      @is_arrow_down = true
+      for _ in 1..8 { tab.key_repeat("right") }
+      @held = (number, turned(@shown(), number, 8).swings[number - 1])
+    }
+    :let_go => if @is_arrow_down {
+      tab.key_up("right")
+      @is_arrow_down = false
+      @let_go()
+    }
+    :turn(number) | :turn_back(number) => {
+      @let_go()
+      @note_solutions()
+      @change_to(turned(@shown(), number, if step is :turn(_) { 8 } else { -8 }))
+      set_aim(tab, number, @shown())
+    }
+    :undo => {
+      press(tab, 0, "ctrl+z")
+      @let_go()
+      card = @past.pop() else return
+      @future.push(@shown())
+      @save(card)
+    }
+    :redo => {
+      press(tab, 0, "ctrl+shift+z")
+      @let_go()
+      card = @future.pop() else return
+      @past.push(@shown())
+      @save(card)
+    }
+    :start_over => if @shown() != blank {
+      tab.click("Start this course over")
+      @change_to(blank)
+    }
+    :take_back_elsewhere(index) => {
+      other = open_tab(tab.address())
+      press(other, index, "backspace")
+      other.close()
+      @hear_of(@taken_back(@saved[@course], index))
+    }
+    :turn_elsewhere(number) => {
+      other = open_tab(tab.address())
+      @hear_of(turned(@saved[@course], number, -8))
+      set_aim(other, number, @saved[@course])
+      other.close()
+    }
+    :reload => {
+      tab.reload()
+      @open(copy @course)
+    }
+    :switch_course => {
+      tab.click(if @course == 0 { "Next course" } else { "Previous course" })
+      @open(1 - @course)
+    }
+  }
+}
+
+fn Model.saved_rounds(self) -> Text {
+  var rounds = List<Text>()
+  for index, card in @saved {
+    rounds.push(
+      json.fill(
+        `[?,{"swings":{"first":?,"second":?,"third":?},"plans":?}]`,
+        index + 1,
+        card.swings[0],
+        card.swings[1],
+        card.swings[2],
+        card.lists,
+      )
+    )
+  }
+
+  `{"rounds":[` + rounds.join(",") + "],"
+}
+
+fn Model.expect_picture(self, tab: BrowserTab, picture: Str, index: Int) {
+  shots = @shots(@shown(), index)
+  expect tab.count(css("{picture} .trail")) == shots.size
+  for stroke, shot in shots {
+    drawn = css("{picture} .trail.swing-{@shown().lists[index][stroke]}[points='{trail(shot)}']")
+    expect tab.count(drawn) > 0
+  }
+}
+
+fn Model.expect_shown(self, tab: BrowserTab) {
+  card = @shown()
+  var solved = 0, total = 0, over = 0
+  for index in 0..9 {
+    (par, taken) = (@courses[@course].designer_plans[index].size, @shots(card, index).size)
+    state = if @is_solved(card, index) {
+      (solved, total, over) = (solved + 1, total + taken, over + taken - par)
+      "solved in {taken}"
+    } else if @solved_by.get(index) == card.lists[index] {
+      "no longer solved"
+    } else if taken > 0 {
+      "not solved"
+    } else {
+      "not played"
+    }
+
+    expect standing(tab, index + 1) == "Hole {index + 1}, par {par}, {state}"
+    @expect_picture(tab, miniature(index + 1), index)
+    if tab.attribute(css(miniature(index + 1)), "aria-current") == "true" {
+      @expect_picture(tab, ".stage", index)
+      expect strokes(tab) == card.lists[index].map(number => "{number}").join(" ")
+    }
+  }
+
+  to_par = if over == 0 { "Even" } else if over > 0 { "+{over}" } else { "−{-over}" }
+  expect totals(tab) == ["{solved} of 9", "{total}", to_par]
+  expect tab.texts(css(".wall .number")) == card.lists.flat_map(list => list.map(n => "{n}"))
+  expect swings(tab) == card.swings.map(swing => "{swing.aim}° · {swing.strength}")
+  expect tab.is_disabled("Undo") == @past.is_empty()
+  expect tab.is_disabled("Redo") == @future.is_empty()
+  expect (tab.stored(:local, "rounds") else "").starts_with(@saved_rounds())
+}
+
+fn run_session(steps: [Step]) {
+  var model = Model { courses: [design(1), design(2)] }
+  tab = open_blank_tab()
+  tab.store(:local, "rounds", model.saved_rounds() + `"last_played":1}`)
+  tab.visit("/")
+  tab.set_frame_rate(1)
+  model.note_solutions()
+  for step in steps {
+    model.take_step(tab, step)
+    model.note_solutions()
+    wait(4s)
+    model.expect_shown(tab)
+  }
+}
+
+test "the page agrees with a plain model of the rules" (steps: Steps) {
+  set_time_limit(2m)
+  run_session(steps)
+}
+
+test "the page agrees with the model when something else happens in the middle of a change" {
+  set_time_limit(2m)
+  interruption = each<Step>(
+    :play(0, 1),
+    :play(1, 1),
+    :take_back(2),
+    :undo,
+    :redo,
+    :start_over,
+    :take_back_elsewhere(0),
+    :turn_elsewhere(2),
+    :turn_elsewhere(3),
+    :reload,
+    :switch_course,
+  )
+  run_session([:take_back(1), :hold_arrow(2), interruption, :let_go, :undo, :undo, :redo])
+}
