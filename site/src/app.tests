@@ -1,5 +1,7 @@
 import test_tabs { css, open_tab }
-import ./player { let_ball_stop, miniature, play, solve_three, standing, strokes, totals }
+import ./player {
+  let_ball_stop, miniature, play, set_swing, solve_three, standing, strokes, totals,
+}
 
 with test_tabs
 
@@ -73,6 +75,17 @@ test "following the hints finishes a hole in the strokes that they promised" {
   }
 
   expect totals(tab) == ["1 of 9", "4", "+2"]
+}
+
+test "a hint and the previews are for a swing as it's being changed" {
+  tab = open_tab("/")
+  set_swing(tab, 1, 150, 52)
+  expect tab.count(css(".landing.drops")) == 0
+  tab.click("Adjust swing 1")
+  tab.key_down("up")
+  tab.click("Hint")
+  expect tab.is_visible("Play swing 1 next, and you can finish in 1.")
+  expect tab.count(css(".landing.swing-1.drops")) == 1
 }
 
 test "a new player is asked to invent each swing in turn" {

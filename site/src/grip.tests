@@ -1,5 +1,5 @@
-import test_tabs { BrowserTab, css, open_tab, role }
-import ./player { play, solve_three, strokes, swings, totals }
+import test_tabs { BrowserTab, becomes_true, css, open_tab, role }
+import ./player { miniature, play, solve_three, strokes, swings, totals }
 
 with test_tabs
 
@@ -28,6 +28,21 @@ test "dragging a hand of the dial changes its swing, and the wall follows at onc
   tab.pointer_up()
   move_on_dial(tab, 70.0, 0.0)
   expect swings(tab) == ["30° · 30", "150° · 45", "217° · 50"]
+}
+
+// Hole 1's tee is at (350, 250), with clear grass to its left. A strength of 20 rolls 240.
+test "a drag redraws the trails as it goes, and is saved only when it ends" {
+  (tab, other) = (open_game(), open_tab("/"))
+  play(tab, 1, [3])
+  grab(tab, ".dial .grip.swing-3")
+  move_on_dial(tab, -20.0, 0.0)
+  for picture in [".stage", miniature(1)] {
+    expect tab.attribute(css("{picture} .trail"), "points") == "350,250 110,250"
+  }
+
+  expect swings(other) == untouched
+  tab.pointer_up()
+  expect becomes_true(2s, () => swings(other)[2] == "270° · 20")
 }
 
 test "dragging from the ball to the cup invents a swing that sinks it" {
