@@ -14,6 +14,13 @@ test "a hole is played by choosing swings, and takes no more once it's solved" {
   expect tab.is_disabled("Play swing 1") and tab.count(css(".preview")) == 0
 }
 
+test "each hole is judged by its own par" {
+  tab = open_tab("/")
+  play(tab, 6, [1, 2, 2, 1, 3, 2])
+  expect tab.texts(css(".stage .par")) == ["Par 4"]
+  expect tab.is_visible("In the cup in 6: a double bogey.")
+}
+
 test "the total has only the solved holes" {
   tab = open_tab("/")
   expect totals(tab) == ["0 of 9", "0", "Even"]

@@ -39,3 +39,23 @@ test "the squares lie as the axes say, with the swing in the middle" {
   expect left.y == middle.y and left.x < middle.x
   expect tab.count(css(".cell")) == 44
 }
+
+test "a square's color compares it with the holes that are solved now" {
+  tab = open_tab("/")
+  solve_three(tab)
+  tab.click("Adjust swing 2")
+  counts = tab.texts(css(".cell"))
+  expect counts.has("3") and counts.has("1") and tab.count(css(".cell.gains")) == 0
+  expect tab.texts(css(".cell.holds")) == counts.filter(solved => solved == "3")
+  expect tab.texts(css(".cell.loses")) == counts.filter(solved => solved != "3")
+}
+
+test "a ring is for the hole that's open, and not for any other" {
+  tab = open_tab("/")
+  set_swing(tab, 1, 150, 51)
+  play(tab, 1, [1])
+  tab.click("Adjust swing 1")
+  expect tab.count(css(".cell.sinks")) > 0
+  play(tab, 2, [])
+  expect tab.count(css(".cell.sinks")) == 0 and tab.count(css(".cell.gains")) > 0
+}
