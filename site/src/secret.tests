@@ -35,3 +35,24 @@ test "the designer's swings are only spelled out once the course is finished" {
   tab.click("See the designer's swings")
   expect tab.texts(css(".loans b")) == ["51° · 29", "145° · 72", "284° · 46"]
 }
+
+test "Undo still gives the player's round back after a look at the next course" {
+  tab = open_tab("/")
+  solve_three(tab)
+  tab.click(offer)
+  tab.click("Show the whole solution")
+  tab.click("On to course 2")
+  tab.back()
+  tab.click("Undo")
+  expect totals(tab) == ["3 of 9", "12", "+5"]
+}
+
+test "Undo still gives the player's round back after another tab plays a different course" {
+  tab = open_tab("/")
+  solve_three(tab)
+  tab.click(offer)
+  tab.click("Show the whole solution")
+  open_tab("/?course=7").click("Play swing 1")
+  tab.click("Undo")
+  expect totals(tab) == ["3 of 9", "12", "+5"]
+}
