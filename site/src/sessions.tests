@@ -27,6 +27,7 @@ type Step =
   | start_over
   | take_back_elsewhere(Near)
   | turn_elsewhere(SwingNumber)
+  | turn_other_course_elsewhere(SwingNumber)
   | reload
   | switch_course
 
@@ -49,15 +50,16 @@ const begun = Card {
   lists: [[1, 1, 2, 2], [3, 2, 2], [3, 1, 1, 1, 1], [], [2, 1], [], [], [], []],
 }
 
-// `held` is a swing that's being changed, which is shown but isn't yet saved.
+// `held` is a swing that's being changed, which is shown but isn't yet saved. Each course has its
+// own `past` and `future`.
 data Model {
   courses: List<Course>,
   course: Int = 0,
   saved: List<Card> = [begun, begun],
   held: (Int, Swing)? = none,
   is_arrow_down: Bool = false,
-  past: List<Card> = [],
-  future: List<Card> = [],
+  past: List<List<Card>> = [[], []],
+  future: List<List<Card>> = [[], []],
   solved_by: Map<Int, List<Int>> = Map(),
 }
 
@@ -86,8 +88,8 @@ fn Model.save(edit self, card: Card) { (@saved[@course], @held) = (card, none) }
 
 fn Model.change_to(edit self, card: Card) {
   if card != @saved[@course] {
-    @past.push(@saved[@course])
-    @future.clear()
+    @past[@course].push(@saved[@course])
+    @future[@course].clear()
   }
 
   @save(card)
@@ -111,14 +113,19 @@ fn turned(take card: Card, number: Int, degrees: Int) -> Card {
   card
 }
 
-fn Model.hear_of(edit self, card: Card) {
-  if card != @saved[@course] { (@past, @future) = ([], []) }
-  @saved[@course] = card
+fn Model.hear_of(edit self, course: Int, card: Card) {
+  if card != @saved[course] { (@past[course], @future[course]) = ([], []) }
+  @saved[course] = card
 }
 
-fn Model.open(edit self, course: Int) {
-  (@course, @held, @past, @future, @solved_by) = (course, none, [], [], Map())
+fn Model.turn_elsewhere(edit self, course: Int, number: Int) {
+  other = open_tab("/?course={course + 1}")
+  @hear_of(course, turned(@saved[course], number, -8))
+  set_aim(other, number, @saved[course])
+  other.close()
 }
+
+fn Model.open(edit self, course: Int) { (@course, @held, @solved_by) = (course, none, Map()) }
 
 fn press(tab: BrowserTab, index: Int, key: Str) {
   tab.click(css(miniature(index + 1)))
@@ -166,15 +173,15 @@ fn Model.take_step(edit self, tab: BrowserTab, step: Step) {
     :undo => {
       press(tab, 0, "ctrl+z")
       @let_go()
-      card = @past.pop() else return
-      @future.push(@shown())
+      card = @past[@course].pop() else return
+      @future[@course].push(@shown())
       @save(card)
     }
     :redo => {
       press(tab, 0, "ctrl+shift+z")
       @let_go()
-      card = @future.pop() else return
-      @past.push(@shown())
+      card = @future[@course].pop() else return
+      @past[@course].push(@shown())
       @save(card)
     }
     :start_over => if @shown() != blank {
@@ -185,17 +192,14 @@ fn Model.take_step(edit self, tab: BrowserTab, step: Step) {
       other = open_tab(tab.address())
       press(other, index, "backspace")
       other.close()
-      @hear_of(@taken_back(@saved[@course], index))
+      @hear_of(copy @course, @taken_back(@saved[@course], index))
     }
-    :turn_elsewhere(number) => {
-      other = open_tab(tab.address())
-      @hear_of(turned(@saved[@course], number, -8))
-      set_aim(other, number, @saved[@course])
-      other.close()
-    }
+    :turn_elsewhere(number) => @turn_elsewhere(copy @course, number)
+    :turn_other_course_elsewhere(number) => @turn_elsewhere(1 - @course, number)
     :reload => {
       tab.reload()
       @open(copy @course)
+      (@past, @future) = ([[], []], [[], []])
     }
     :switch_course => {
       tab.click(if @course == 0 { "Next course" } else { "Previous course" })
@@ -259,8 +263,8 @@ fn Model.expect_shown(self, tab: BrowserTab) {
   expect totals(tab) == ["{solved} of 9", "{total}", to_par]
   expect tab.texts(css(".wall .number")) == card.lists.flat_map(list => list.map(n => "{n}"))
   expect swings(tab) == card.swings.map(swing => "{swing.aim}° · {swing.strength}")
-  expect tab.is_disabled("Undo") == @past.is_empty()
-  expect tab.is_disabled("Redo") == @future.is_empty()
+  expect tab.is_disabled("Undo") == @past[@course].is_empty()
+  expect tab.is_disabled("Redo") == @future[@course].is_empty()
   expect (tab.stored(:local, "rounds") else "").starts_with(@saved_rounds())
 }
 
@@ -296,8 +300,26 @@ test "the page agrees with the model when something else happens in the middle o
     :take_back_elsewhere(0),
     :turn_elsewhere(2),
     :turn_elsewhere(3),
+    :turn_other_course_elsewhere(2),
     :reload,
     :switch_course,
   )
   run_session([:take_back(1), :hold_arrow(2), interruption, :let_go, :undo, :undo, :redo])
+}
+
+test "the page agrees with the model when something happens while a course is left" {
+  set_time_limit(2m)
+  meanwhile =
+    each<Step>(:play(0, 1), :undo, :turn_elsewhere(1), :turn_other_course_elsewhere(1), :reload)
+  run_session([
+    :take_back(1),
+    :start_over,
+    :undo,
+    :switch_course,
+    meanwhile,
+    :switch_course,
+    :redo,
+    :undo,
+    :undo,
+  ])
 }
