@@ -1,7 +1,7 @@
 // The state of the game, and everything that a player can do to it.
-import extra/undo
 import ./course { HoleIndex, hole_indexes }
 import ./designer { design }
+import ./histories { Histories }
 import ./locker
 import ./losses { Solutions }
 import ./motion
@@ -18,7 +18,7 @@ pub var selected: SwingNumber = 1
 var draft: Swing? = none
 
 var once_solved = Solutions()
-var history = undo.History<Round>.new()
+var histories = Histories()
 
 pub live course = design(locker.course_number)
 pub live kept = locker.round
@@ -34,8 +34,8 @@ pub live route = @card.routes[@hole_index]
 pub live is_rolling = motion.stroke_time is not none
 pub live shown_route = if motion.stroke_time is some(time) { so_far(@route, time) } else { @route }
 pub live can_play = @round.can_play(@course, @hole_index)
-pub live can_undo = @history.can_undo()
-pub live can_redo = @history.can_redo()
+pub live can_undo = @histories.can_undo(locker.course_number, @kept)
+pub live can_redo = @histories.can_redo(locker.course_number, @kept)
 pub live selected_swing = @round.swings.get(@selected)
 
 // What the views draw is the replay of the swings and lists that the player has now. Proofs can't
@@ -62,7 +62,6 @@ task open_course {
   motion.stop()
   @draft = none
   @once_solved = Solutions()
-  @history.clear()
   @hole_index = next_unsolved(from: 0) else 0
 }
 
@@ -73,13 +72,6 @@ task note_solutions {
   @once_solved.note(@kept, @kept_card)
 }
 
-// Undo mustn't erase what was played in another tab.
-task forget_history {
-  restart on locker.outside_changes
-
-  @history.clear()
-}
-
 // The first hole that isn't solved, going round the course from this one.
 pub fn next_unsolved(from: Int) -> HoleIndex? {
   unsolved = hole_indexes.filter(index => not @card.routes[index].is_holed)
@@ -88,7 +80,7 @@ pub fn next_unsolved(from: Int) -> HoleIndex? {
 
 // Makes a change that can be undone.
 fn keep(changed: Round) {
-  if changed != @kept { @history.record(@kept) }
+  if changed != @kept { @histories.record(locker.course_number, @kept, changed) }
   save(changed)
 }
 
@@ -172,14 +164,12 @@ pub fn start_over() {
 
 pub fn undo_change() {
   keep_draft()
-  var earlier = copy @kept
-  if @history.undo(edit earlier) { return_to(earlier) }
+  if @histories.undo(locker.course_number, @kept) is some(earlier) { return_to(earlier) }
 }
 
 pub fn redo_change() {
   keep_draft()
-  var later = copy @kept
-  if @history.redo(edit later) { return_to(later) }
+  if @histories.redo(locker.course_number, @kept) is some(later) { return_to(later) }
 }
 
 // This shows the hole whose strokes are affected, so that nothing changes out of sight.

@@ -5,15 +5,7 @@ import ./course { CourseNumber }
 import ./round { Round }
 import ./saved_rounds { SavedRounds, read_saved }
 
-// This counts the times that another tab has changed what's saved.
-pub var outside_changes = 0
-
-live locker = storage.slot(
-  "rounds",
-  SavedRounds {},
-  from_text: read_saved,
-  on.outside_change: @outside_changes += 1,
-)
+live locker = storage.slot("rounds", SavedRounds {}, from_text: read_saved)
 
 // It's read once, so that playing in one tab doesn't move another to a different course.
 var default_course: CourseNumber = @locker.value.last_played

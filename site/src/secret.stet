@@ -19,7 +19,7 @@ pub view Secret() {
       <div class="stack">
         <h2>"The designer's swings"</h2>
         <p>
-          "This course was built around three swings that finish it in {game.course.total_par()} strokes. You can take them one at a time, in place of your own. Undo gives yours back."
+          "This course was built around three swings that finish it in {game.course.total_par()} strokes. You can take them one at a time, in place of your own. Undo gives yours back, until you reload or close this tab."
         </p>
         // Someone who has finished can compare, without giving up their own round.
         if game.card.is_complete() {
