@@ -87,12 +87,12 @@ test "following the hints finishes a hole in the strokes that they promised" {
 test "a hint and the previews are for a swing as it's being changed" {
   tab = open_tab("/")
   set_swing(tab, 1, 150, 52)
-  expect tab.count(css(".landing.drops")) == 0
+  expect tab.count(css(".halo.drops")) == 0
   tab.click("Adjust swing 1")
   tab.key_down("up")
   tab.click("Hint")
   expect tab.is_visible("Play swing 1 next, and you can finish in 1.")
-  expect tab.count(css(".landing.swing-1.drops")) == 1
+  expect tab.count(css(".halo.swing-1.drops")) == 1
 }
 
 test "a new player is asked to invent each swing in turn" {

@@ -3,7 +3,6 @@
   display: grid;
   place-items: center;
   aspect-ratio: 1;
-  translate: -50% -50%;
   border-radius: 50%;
   cursor: grab;
   touch-action: none;

@@ -58,8 +58,8 @@ pub view Grip(
   <div
     class="grip swing-{number}"
     aria-hidden="true"
-    style.left="{at.0}%"
-    style.top="{at.1}%"
+    style.left="{at.0 - grip_size / 2.0}%"
+    style.top="{at.1 - grip_size / 2.0}%"
     style.width="{grip_size}%"
     on.pointerdown={grab(event)}
     on.pointermove={drag(event)}

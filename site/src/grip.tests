@@ -51,7 +51,7 @@ test "dragging from the ball to the cup invents a swing that sinks it" {
   move_on_green(tab, 681.0, 824.0)
   tab.pointer_up()
   expect swings(tab)[0] == "150° · 55" and strokes(tab) == ""
-  expect tab.count(css(".landing.swing-1.drops")) == 1 and tab.count(css(".arrow")) == 0
+  expect tab.count(css(".halo.swing-1.drops")) == 1 and tab.count(css(".arrow")) == 0
   play(tab, 1, [1])
   expect tab.is_visible("A hole in one!")
 }

@@ -9,13 +9,14 @@
   pointer-events: none;
 }
 
-.landing { cursor: pointer }
-.pin { stroke: var(--ink); stroke-width: 3 }
+.landing, .halo { cursor: pointer }
+.pin { stroke: var(--ink); stroke-width: 3; pointer-events: none }
 .marker { fill: var(--swing); stroke: var(--ink); stroke-width: 3 }
 .landing text { fill: var(--ink); font-size: 31px; font-weight: 700; text-anchor: middle }
+.landing:hover .marker { stroke: white }
 .halo { fill: transparent }
-.landing:hover .halo { fill: #fff3 }
-.drops .halo { stroke: var(--gold); stroke-width: 7; animation: beckon 0.7s ease-in-out infinite alternate }
+.halo:hover { fill: #fff3 }
+.drops { stroke: var(--gold); stroke-width: 7; animation: beckon 0.7s ease-in-out infinite alternate }
 
 @keyframes beckon { to { scale: 1.25; opacity: 0.5 } }
-@media (prefers-reduced-motion: reduce) { .drops .halo { animation: none } }
+@media (prefers-reduced-motion: reduce) { .drops { animation: none } }
