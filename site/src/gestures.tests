@@ -1,0 +1,68 @@
+// A gesture changes one swing, in one step, and leaves nothing on the screen that isn't saved.
+import test_tabs { BrowserTab, css, open_tab }
+import ./player { play, swings }
+
+with test_tabs
+
+const untouched: List<Text> = ["30° · 30", "150° · 45", "270° · 60"]
+
+fn expect_saved(tab: BrowserTab) {
+  shown = swings(tab)
+  tab.reload()
+  expect swings(tab) == shown
+}
+
+test "a touch on a slider that's interrupted changes nothing" {
+  tab = open_tab("/")
+  tab.finger_down("Strength", 44.0, 12.0)
+  tab.finger_move("Strength", 100.0, 12.0)
+  expect swings(tab) != untouched
+  tab.cancel_touch()
+  expect swings(tab) == untouched
+}
+
+test "a slider that's let go where it began is saved, though a stroke was played on the way" {
+  tab = open_tab("/")
+  play(tab, 2, [1, 2, 3])
+  tab.click("Adjust swing 1")
+  tab.point_at("Strength", 44.0, 12.0)
+  tab.pointer_down()
+  tab.point_at("Strength", 100.0, 12.0)
+  tab.press("1")
+  tab.point_at("Strength", 44.0, 12.0)
+  tab.pointer_up()
+  expect_saved(tab)
+}
+
+test "an arrow key that's held on a slider makes one change to undo" {
+  tab = open_tab("/")
+  tab.focus("Aim")
+  tab.key_down("right")
+  for _ in 0..5 { tab.key_repeat("right") }
+  tab.key_up("right")
+  expect swings(tab)[0] == "36° · 30"
+  tab.click("Undo")
+  expect swings(tab) == untouched
+}
+
+test "a slider doesn't carry on with the next swing when a stroke is played" {
+  tab = open_tab("/")
+  tab.point_at("Strength", 100.0, 12.0)
+  tab.pointer_down()
+  tab.press("1")
+  tab.point_at("Strength", 120.0, 12.0)
+  tab.pointer_up()
+  expect swings(tab)[1] == untouched[1]
+}
+
+test "a drag doesn't carry on with another course's swing" {
+  tab = open_tab("/")
+  tab.click("Next course")
+  tab.hover(css(".dial .grip.swing-1"))
+  tab.pointer_down()
+  tab.point_at(css(".dial svg"), 80.0, 0.0)
+  tab.back()
+  tab.point_at(css(".dial svg"), 90.0, 0.0)
+  tab.pointer_up()
+  expect swings(tab) == untouched
+}
