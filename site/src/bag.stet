@@ -1,7 +1,6 @@
 // The three swings, and the controls that adjust one of them.
 import ./dial { Dial }
 import ./game
-import ./keys
 import ./nudge_map { NudgeMap }
 import ./swing { Swing, SwingNumber, max_strength, min_strength, swing_numbers }
 import ./words
@@ -31,12 +30,30 @@ view Choice(number: SwingNumber) {
 }
 
 view Sliders(swing: Swing) {
-  // A slider that has the focus keeps the arrow keys for itself.
+  // The swing that a pointer is sliding.
+  var held: game.Target? = none
+
+  fn grab(event: PointerEvent) {
+    if event.button == 0 { @held = game.target }
+  }
+
+  fn slide(to: Swing) {
+    if @held is none or @held == game.target { game.try_swing(to) }
+  }
+
+  // The browser's change event doesn't come at the end of every drag.
+  fn let_go(is_kept: Bool) {
+    if @held is none { return }
+    @held = none
+    if is_kept { game.keep_draft() } else { game.drop_draft() }
+  }
+
   <div
     class="sliders"
     role="presentation"
     on.change={game.keep_draft()}
-    on.keydown={if keys.is_arrow(event) { event.stop_propagation() }}
+    on.pointerup={let_go(true)}
+    on.pointercancel={let_go(false)}
   >
     <label for="aim">"Aim"</label>
     <input
@@ -45,7 +62,9 @@ view Sliders(swing: Swing) {
       min="0"
       max="359"
       value={swing.aim}
-      on.input={game.try_swing(Swing { ..game.selected_swing, aim: value })}
+      on.pointerdown={grab(event)}
+      on.input={slide(Swing { ..game.selected_swing, aim: value })}
+      on.keydown={step_by_arrow(event, 1, 0)}
     />
     <span class="reading">"{swing.aim}°"</span>
     <label for="strength">"Strength"</label>
@@ -55,8 +74,25 @@ view Sliders(swing: Swing) {
       min={min_strength}
       max={max_strength}
       value={swing.strength}
-      on.input={game.try_swing(Swing { ..game.selected_swing, strength: value })}
+      on.pointerdown={grab(event)}
+      on.input={slide(Swing { ..game.selected_swing, strength: value })}
+      on.keydown={step_by_arrow(event, 0, 1)}
     />
     <span class="reading">"{swing.strength}"</span>
   </div>
+}
+
+// A slider that has the focus keeps the arrow keys for itself. Left to the browser, each repeat
+// would be a change of its own, and not one that's kept when the key is let go.
+fn step_by_arrow(event: KeyEvent, degrees: Int, strength: Int) {
+  sign = match event.key {
+    "ArrowRight" | "ArrowUp" => 1
+    "ArrowLeft" | "ArrowDown" => -1
+    else => return
+  }
+
+  event.stop_propagation()
+  if event.alt or event.ctrl or event.meta { return }
+  event.prevent_default()
+  game.try_swing(game.selected_swing.nudged(sign * degrees, sign * strength))
 }

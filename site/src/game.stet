@@ -1,5 +1,5 @@
 // The state of the game, and everything that a player can do to it.
-import ./course { HoleIndex, hole_indexes }
+import ./course { CourseNumber, HoleIndex, hole_indexes }
 import ./designer { design }
 import ./histories { Histories }
 import ./locker
@@ -16,6 +16,10 @@ pub var hole_index: HoleIndex = 0
 // The swing that the controls adjust, and what it's being changed to while a gesture is under way.
 pub var selected: SwingNumber = 1
 var draft: Swing? = none
+
+// A drag keeps to the swing that it began on, though another swing or course may be chosen during it.
+pub data Target { course: CourseNumber, number: SwingNumber }
+pub live target = Target { course: locker.course_number, number: @selected }
 
 var once_solved = Solutions()
 var histories = Histories()

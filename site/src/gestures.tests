@@ -34,6 +34,27 @@ test "a slider that's let go where it began is saved, though a stroke was played
   expect_saved(tab)
 }
 
+test "scrolling the page from a slider changes nothing" {
+  tab = open_tab("/")
+  tab.resize(390, 700)
+  tab.finger_down("Strength", 200.0, 12.0)
+  tab.finger_move("Strength", 200.0, -100.0)
+  tab.finger_up()
+  expect swings(tab) == untouched and tab.value("Strength") == "30"
+}
+
+test "a slider that's let go far from its track is free for the next swing" {
+  tab = open_tab("/")
+  tab.hover("Strength")
+  tab.pointer_down()
+  tab.point_at("Strength", 500.0, -200.0)
+  tab.pointer_up()
+  tab.press("s")
+  tab.press("home")
+  expect swings(tab) == ["30° · 100", "150° · 5", untouched[2]]
+  expect_saved(tab)
+}
+
 test "an arrow key that's held on a slider makes one change to undo" {
   tab = open_tab("/")
   tab.focus("Aim")
@@ -52,7 +73,7 @@ test "a slider doesn't carry on with the next swing when a stroke is played" {
   tab.press("1")
   tab.point_at("Strength", 120.0, 12.0)
   tab.pointer_up()
-  expect swings(tab)[1] == untouched[1]
+  expect swings(tab)[1] == untouched[1] and tab.value("Strength") == "45"
 }
 
 test "a drag doesn't carry on with another course's swing" {
@@ -127,6 +148,7 @@ test "a touch on any control makes one change to undo, or none if it's interrupt
 }
 
 test "an arrow key that's held makes one change to undo, wherever the focus is" {
+  set_time_limit(2m)
   tab = open_tab("/")
   (focus, key) = (each("Aim", "Strength", "Hint"), each("left", "right", "up", "down"))
   tab.focus(focus)

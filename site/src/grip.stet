@@ -11,7 +11,7 @@ const grip_size = 14.0
 // Positions are in the window's pixels. The swing runs from the origin to the pointer.
 data Hold {
   pointer: Int,
-  number: SwingNumber,
+  target: game.Target,
   pressed: (F64, F64),
   origin: (F64, F64),
   pixels_per_strength: F64,
@@ -46,7 +46,7 @@ pub view Grip(
 
     @hold = Hold {
       pointer: event.id,
-      number,
+      target: game.target,
       pressed: (event.client_x, event.client_y),
       origin: (event.client_x - x, event.client_y - y),
       pixels_per_strength,
@@ -73,9 +73,7 @@ pub view Grip(
 fn drag(event: PointerEvent) {
   held = @hold else return
   if held.pointer != event.id { return }
-
-  // A second finger may have chosen another swing meanwhile.
-  if held.number != game.selected { return release() }
+  if held.target != game.target { return release() }
   moved = (event.client_x - held.pressed.0).hypot(event.client_y - held.pressed.1)
   if moved < slack and not held.has_moved { return }
 

@@ -57,4 +57,4 @@ pub fn release(event: KeyEvent) {
   if is_arrow(event) and not grip.is_held { game.keep_draft() }
 }
 
-pub fn is_arrow(event: KeyEvent) -> Bool { event.key.starts_with("Arrow") }
+fn is_arrow(event: KeyEvent) -> Bool { event.key.starts_with("Arrow") }
