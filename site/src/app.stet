@@ -1,3 +1,4 @@
+import widgets/tooltips { Tooltips }
 import ./bag { Bag }
 import ./game
 import ./keys
@@ -19,5 +20,6 @@ view Page() {
       <Bag/>
       <Wall/>
     </main>
+    <Tooltips/>
   </div>
 }

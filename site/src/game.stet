@@ -17,7 +17,8 @@ pub var hole_index: HoleIndex = 0
 pub var selected: SwingNumber = 1
 var draft: Swing? = none
 
-// A drag keeps to the swing that it began on, though another swing or course may be chosen during it.
+// A drag keeps to the swing that it began on, though another swing or course may be chosen during
+// it.
 pub data Target { course: CourseNumber, number: SwingNumber }
 pub live target = Target { course: locker.course_number, number: @selected }
 

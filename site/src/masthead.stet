@@ -55,5 +55,5 @@ view Courses(number: Int) {
 }
 
 view Tool(label: Str, icon: icons.Drawing, ...button) {
-  <button class="ghost icon" aria-label={label} title={label} ...><Icon name={icon}/></button>
+  <button class="ghost icon" aria-label={label} data-tip={label} ...><Icon name={icon}/></button>
 }

@@ -80,16 +80,20 @@ view Onward() {
   }
 }
 
+const spares_tip = "The crossed-out strokes aren't needed, since the ball has already dropped."
+
 view Strokes() {
-  <ol class="strokes" aria-label="Strokes on this hole">
+  live has_spares = game.plan.size > game.route.shots.size
+
+  <ol
+    class="strokes"
+    aria-label="Strokes on this hole"
+    tabindex={if @has_spares { 0 }}
+    data-tip={if @has_spares { spares_tip }}
+  >
     for stroke in 0..max_strokes {
       if game.plan.get(stroke) is some(number) {
-        is_spare = stroke >= game.route.shots.size
-        <li
-          class="chip swing-{number}"
-          class.spare={is_spare}
-          title={if is_spare { "Not needed, since the ball has already dropped" }}
-        >
+        <li class="chip swing-{number}" class.spare={stroke >= game.route.shots.size}>
           "{number}"
         </li>
       } else {

@@ -17,7 +17,7 @@ test "a button that has only an icon says what it does when it has the focus" {
   ] {
     tab.press("tab")
     wait(1s)
-    expect tab.is_focused(label) and tab.texts(role(:tooltip)) == [label]
+    expect tab.is_focused(role(:button, label)) and tab.texts(role(:tooltip)) == [label]
   }
 }
 
