@@ -39,14 +39,25 @@ pub fn Solutions.lost_holes(self, round: Round, card: Scorecard) -> List<HoleInd
   )
 }
 
-// Only a change of swing can lose a hole. Playing strokes and taking them back never does.
-pub proof fn only_swings_lose_holes(course: Course, before: Round, after: Round) {
-  claim if after.swings == before.swings { lost_between(course, before, after).is_empty() }
+// Playing strokes and taking them back never loses a hole that was solved. All that they can do is
+// to put back a list that an earlier change of swing had broken.
+pub proof fn only_swings_lose_holes(course: Course, noted: Solutions, before: Round, after: Round) {
+  claim if after.swings == before.swings {
+    every index: HoleIndex {
+      if lost_between(course, noted, before, after).has(index) {
+        before.strokes_on(course, index) is none and noted.plans[index] == after.plans[index]
+      }
+    }
+  }
 }
 
 // This is only for the claim above. It takes the steps that the game does.
-fn lost_between(course: Course, before: Round, after: Round) -> List<HoleIndex> {
-  var solutions = Solutions()
-  solutions.note(before, Scorecard(course, before))
-  solutions.lost_holes(after, Scorecard(course, after))
+fn lost_between(
+  course: Course,
+  take noted: Solutions,
+  before: Round,
+  after: Round,
+) -> List<HoleIndex> {
+  noted.note(before, Scorecard(course, before))
+  noted.lost_holes(after, Scorecard(course, after))
 }

@@ -19,7 +19,9 @@ pub view Previews() {
   for (number, shot) in @shots key number { <Landing number={number} shot={shot}/> }
 }
 
-fn spot_of(shot: Shot) -> Point { if shot.is_holed { game.hole.cup } else { shot.end } }
+fn spot_of(shot: Shot) -> Point {
+  if shot.is_holed { game.hole.cup } else { shot.end }
+}
 
 // Room round a marker for a click that just misses it, which beckons if the ball would drop.
 view Halo(number: SwingNumber, shot: Shot) {
