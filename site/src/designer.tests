@@ -1,4 +1,5 @@
 import ./course { last_course }
+import ./shot { hit }
 
 fn expect_sound(course: Course) {
   expect course.total_par() == 28
@@ -19,17 +20,34 @@ fn expect_sound(course: Course) {
   }
 }
 
+fn mixed(fingerprint: Int, point: Point) -> Int {
+  ((fingerprint * 100_003 + point.x) % 1_000_000_007 * 100_003 + point.y) % 1_000_000_007
+}
+
+// It depends on the order of the holes, and on swings of every aim and strength, since a player's
+// are not the designer's.
+fn with_hole(fingerprint: Int, hole: Hole) -> Int {
+  var next = mixed(mixed(fingerprint, hole.tee), hole.cup)
+  for patch in hole.green.sand { next = mixed(next + patch.radius, patch.center) }
+  for _ in 0..4 {
+    swing = Swing { aim: next % 360, strength: 5 + next / 360 % 96 }
+    next = mixed(next, hit(hole, hole.tee, swing).end)
+  }
+
+  next
+}
+
 test "every course can be designed, and has an honest par" {
   set_time_limit(5m)
   var fingerprint = 0
   for number in 1..=last_course {
     course = design(number)
     expect_sound(course)
-    fingerprint += course.holes.sum(hole => hole.cup.x + hole.cup.y)
+    for hole in course.holes { fingerprint = with_hole(fingerprint, hole) }
   }
 
   // If this changes, then so have the courses that people's saved rounds were played on.
-  expect fingerprint == 777_970_687
+  expect fingerprint == 259_569_153
 }
 
 test "a course is refused if its swings don't finish it" {
