@@ -17,8 +17,7 @@ pub var hole_index: HoleIndex = 0
 pub var selected: SwingNumber = 1
 var draft: Swing? = none
 
-// A drag keeps to the swing that it began on, though another swing or course may be chosen during
-// it.
+// A drag notes this, so that it can stop if another swing or course is chosen meanwhile.
 pub data Target { course: CourseNumber, number: SwingNumber }
 pub live target = Target { course: locker.course_number, number: @selected }
 
@@ -44,7 +43,7 @@ pub live can_redo = @histories.can_redo(locker.course_number, @kept)
 pub live selected_swing = @round.swings.get(@selected)
 
 // What the views draw is the replay of the swings and lists that the player has now. Proofs can't
-// read vars, so these are checked after each event in every page test.
+// read vars, so these are checked after the events of page tests.
 tested claim @round.plans == locker.round.plans
 
 tested claim every number in swing_numbers {
