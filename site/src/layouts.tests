@@ -1,5 +1,5 @@
 import ./green { Point, tile_center }
-import ./shot { Hole, hit, step_length }
+import ./shot { Hole, hit }
 import ./swing { Swing }
 
 test "a turned plan keeps its banks against the walls" {
@@ -32,9 +32,9 @@ fn between(from: Point, to: Point, twentieths: Int) -> Point {
   }
 }
 
-// The ball may clip a corner by less than a step.
+// A bounce's place is rounded to whole numbers, and so is a point between two of them.
 fn is_near_open(green: Green, point: Point) -> Bool {
-  reach = [-step_length, 0, step_length]
+  reach = [-2, 0, 2]
   reach.any(x => reach.any(y => green.is_open(point.plus(Point { x, y }))))
 }
 
