@@ -16,7 +16,7 @@ test "a hole is played by choosing swings, and takes no more once it's solved" {
 
 test "each hole is judged by its own par" {
   tab = open_tab("/")
-  play(tab, 6, [1, 2, 2, 1, 3, 2])
+  play(tab, 6, [1, 1, 2, 1, 1, 1])
   expect tab.texts(css(".stage .par")) == ["Par 4"]
   expect tab.is_visible("In the cup in 6: a double bogey.")
 }
@@ -39,7 +39,7 @@ test "strokes can be taken back one at a time, or all at once" {
   expect tab.is_disabled("Take back") and tab.is_disabled("Restart")
   solve_three(tab)
   tab.click("Take back")
-  expect strokes(tab) == "3 1 1 1" and totals(tab) == ["2 of 9", "7", "+3"]
+  expect strokes(tab) == "1 1 1 1" and totals(tab) == ["2 of 9", "7", "+3"]
   tab.click("Restart")
   expect strokes(tab) == "" and totals(tab) == ["2 of 9", "7", "+3"]
 }
@@ -55,13 +55,21 @@ test "a hole takes no seventh stroke" {
 test "a stroke goes where its preview said, on the large green and on the wall" {
   tab = open_tab("/")
   preview = tab.attribute(css(".preview.swing-3"), "points")
-  expect preview == "350,250 3.99,250 369.99,250"
+  expect preview == "350,250 0,250 369.99,250"
   expect tab.attribute(css(".landing.swing-3"), "transform") == "translate(369.99 250)"
   tab.click(css(".landing.swing-3 text"))
   let_ball_stop()
   expect tab.attribute(css(".stage .trail.swing-3"), "points") == preview
   expect tab.attribute(css("{miniature(1)} .trail.swing-3"), "points") == preview
   expect tab.attribute(css("{miniature(1)} .ball"), "transform") == "translate(369.99 250)"
+}
+
+// The wall runs from (200, 0) to (900, 700). The third point is where the ball enters the sand.
+test "a trail turns on the wall's face, and a square hit on a seam comes back over the tee" {
+  tab = open_tab("/")
+  set_swing(tab, 1, 45, 30)
+  play(tab, 1, [1])
+  expect tab.attribute(css(".stage .trail"), "points") == "350,250 400,200 254.96,345.04 238,362"
 }
 
 test "a solved hole offers the next one that isn't" {
@@ -109,7 +117,7 @@ test "the page fits a phone, a tablet and a laptop" {
   set_time_limit(2m)
   tab = open_tab("/")
   tab.resize(each(340, 390, 720, 1120, 1440), 800)
-  play(tab, 3, [3, 1, 1, 1, 1])
+  play(tab, 3, [1, 1, 1, 1, 3])
   expect not tab.overflows_horizontally(css("html"))
 }
 
@@ -132,5 +140,5 @@ test "a marker that would be under the ball can still be clicked" {
 test "the previews start from where the ball lies now" {
   tab = open_tab("/")
   play(tab, 1, [3])
-  expect tab.attribute(css(".preview.swing-3"), "points") == "369.99,250 2,250 350,250"
+  expect tab.attribute(css(".preview.swing-3"), "points") == "369.99,250 0,250 350,250"
 }

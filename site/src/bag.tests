@@ -12,7 +12,7 @@ test "changing a swing replays every hole, and changing it back restores them" {
   expect tab.is_visible("Lost holes 2 and 3, with 1 still solved.")
   expect standing(tab, 1) == "Hole 1, par 2, solved in 4"
   expect standing(tab, 2) == "Hole 2, par 2, no longer solved"
-  expect strokes(tab) == "3 1 1 1 1"
+  expect strokes(tab) == "1 1 1 1 3"
 
   set_swing(tab, 3, 270, 60)
   expect totals(tab) == ["3 of 9", "12", "+5"] and tab.count(css(".lost")) == 0

@@ -47,7 +47,7 @@ test "every course can be designed, and has an honest par" {
   }
 
   // If this changes, then so have the courses that people's saved rounds were played on.
-  expect fingerprint == 259_569_153
+  expect fingerprint == 831_956_035
 }
 
 test "a course is refused if its swings don't finish it" {

@@ -57,22 +57,22 @@ test "starting over clears the swings and the holes, and can be undone" {
   expect tab.count(css(".wall .number")) == 12
 }
 
-// These are the shortest lists for the starting swings, which come to 41 against a par of 28.
+// These lists for the starting swings come to 43 against a par of 28.
 test "a whole course can be played, and leads on to the next" {
   tab = open_tab("/")
   tab.set_reduced_motion(true)
   solve_three(tab)
   rest: List<List<Int>> = [
-    [2, 2, 2, 3],
-    [2, 1, 2, 3, 2],
-    [1, 2, 2, 1, 3, 2],
-    [2, 3, 1, 2],
-    [2, 2, 1, 1, 1],
-    [1, 2, 3, 2, 2],
+    [2, 2, 2, 1, 1, 3],
+    [1, 2, 1, 2, 1],
+    [1, 1, 1, 2, 1],
+    [1, 3, 1, 1],
+    [1, 1, 2, 3, 3],
+    [3, 2, 3, 1, 3, 3],
   ]
   for index, numbers in rest { play(tab, index + 4, numbers) }
-  expect totals(tab) == ["9 of 9", "41", "+13"]
-  expect tab.is_visible("All nine in 41 strokes! Can you get down to 28?")
+  expect totals(tab) == ["9 of 9", "43", "+15"]
+  expect tab.is_visible("All nine in 43 strokes! Can you get down to 28?")
   tab.click("On to course 2")
   expect totals(tab) == ["0 of 9", "0", "Even"] and tab.has_text(css(".stage h2"), "Hole 1")
 }

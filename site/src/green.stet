@@ -11,6 +11,12 @@ pub const green_size = tiles_across * tile_size
 pub data Point { x: Int, y: Int }
 
 pub fn Point.plus(self, other: Point) -> Point { Point { x: @x + other.x, y: @y + other.y } }
+pub fn Point.minus(self, other: Point) -> Point { Point { x: @x - other.x, y: @y - other.y } }
+
+// The top left of the tile that the point is on.
+pub fn Point.tile_origin(self) -> Point {
+  Point { x: @x.round_down(tile_size), y: @y.round_down(tile_size) }
+}
 
 pub fn Point.is_within(self, distance: Int, other: Point) -> Bool {
   (across, down) = (@x - other.x, @y - other.y)
@@ -42,7 +48,7 @@ pub fn Green.tile_at(self, point: Point) -> Tile {
   @tile(point.x.floor_div(tile_size), point.y.floor_div(tile_size))
 }
 
-// Whether the ball can be at this point.
+// Whether the ball can be at this point. It can be on a bank's slope.
 pub fn Green.is_open(self, point: Point) -> Bool {
   claim if result { 0 <= point.x < green_size and 0 <= point.y < green_size }
   claim if @tile_at(point) == :wall { not result }
@@ -52,7 +58,7 @@ pub fn Green.is_open(self, point: Point) -> Bool {
   match @tile_at(point) {
     :grass => true
     :wall => false
-    :bank(:top_left) => x + y >= tile_size
+    :bank(:top_left) => x + y >= tile_size - 1
     :bank(:bottom_right) => x + y < tile_size
     :bank(:top_right) => y >= x
     :bank(:bottom_left) => y <= x

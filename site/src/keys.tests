@@ -12,7 +12,7 @@ test "a hole can be played, taken back and left from the keyboard" {
   tab.press("ctrl+z")
   expect strokes(tab) == "1 1 2 2"
   tab.press("p")
-  expect tab.texts(css(".stage h2")) == ["Hole 9 The Horseshoe"]
+  expect tab.texts(css(".stage h2")) == ["Hole 9 The Lawn"]
   tab.press("n")
   expect tab.texts(css(".stage h2")) == ["Hole 1 The Wedge"]
 }

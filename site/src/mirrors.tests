@@ -49,6 +49,10 @@ fn Vector.plus(self, other: Vector, times: F64) -> Vector {
 fn Vector.dot(self, other: Vector) -> F64 { @x * other.x + @y * other.y }
 fn Vector.cross(self, other: Vector) -> F64 { @x * other.y - @y * other.x }
 
+fn Vector.is_within(self, reach: F64, other: Vector) -> Bool {
+  (@x - other.x).abs() < reach and (@y - other.y).abs() < reach
+}
+
 fn exactly(point: Point) -> Vector { Vector { x: F64(point.x), y: F64(point.y) } }
 
 // A ball is in the middle of the unit square that its position names.
@@ -73,48 +77,14 @@ fn velocity_of(aim: Aim) -> Vector {
 const instant = 1e-4
 const hair = 1e-4
 
-const float_error = 1e-12
+const float_error = 1e-11
 
 // When the ball will meet the front of a face, if it does.
 fn Face.time_to_meet(self, at: Vector, velocity: Vector) -> F64? {
   (to_face, closing) = (exactly(@from).plus(at, -1.0), @along().cross(velocity))
   if closing <= 1.0 { return none }
   (time, share) = (@along().cross(to_face) / closing, velocity.cross(to_face) / closing)
-  if time > -instant and -float_error <= share <= 1.0 + float_error { time } else { none }
-}
-
-// Where the ball starts, bounces and stops.
-fn mirrored_path(faces: [Face], from: Vector, swing: Swing) -> List<Vector> {
-  var at = from
-  var velocity = velocity_of(swing.aim), time_left = F64(2 * swing.strength)
-  var path: List<Vector> = [at]
-  loop {
-    (time, along) = faces
-        .filter_map(face => face.time_to_meet(at, velocity).map(when => (when, face.along())))
-        .min_by(meeting => meeting.0)
-      else panic("the model's ball has left the green")
-    if time > time_left - instant { return path + [at.plus(velocity, time_left)] }
-
-    at = at.plus(velocity, time)
-    time_left -= time
-    velocity = velocity.plus(along, -2.0 * velocity.dot(along) / along.dot(along))
-    velocity = Vector { x: -velocity.x, y: -velocity.y }
-    path.push(at)
-  }
-}
-
-fn meets_a_point(path: [Vector], corners: [Point]) -> Bool {
-  for leg in 1..path.size {
-    along = path[leg].plus(path[leg - 1], -1.0)
-    for corner in corners {
-      offset = exactly(corner).plus(path[leg - 1], -1.0)
-      share = (offset.dot(along) / max(along.dot(along), float_error)).clamp(0.0, 1.0)
-      miss = offset.plus(along, -share)
-      if miss.x.hypot(miss.y) < 5.0 * hair { return true }
-    }
-  }
-
-  false
+  if time > -float_error and -float_error <= share <= 1.0 + float_error { time } else { none }
 }
 
 // A green with no sand or cup, so that a path has only its start, its bounces and its end.
@@ -126,18 +96,39 @@ fn Room.new(green: Green, tee: Point) -> Room {
   Room { hole, faces, corners: corners_of(faces) }
 }
 
+fn Room.has_corner_at(self, point: Vector) -> Bool {
+  @corners.any(corner => exactly(corner).is_within(hair / 1000.0, point))
+}
+
+// Where the ball starts, bounces and stops. Mirrors give no answer at a corner's very point.
+fn Room.mirrored_path(self, from: Vector, swing: Swing) -> List<Vector>? {
+  var at = from, velocity = velocity_of(swing.aim), time_left = F64(2 * swing.strength)
+  var path: List<Vector> = [at]
+  loop {
+    (time, along) = @faces
+        .filter_map(face => face.time_to_meet(at, velocity).map(when => (when, face.along())))
+        .min_by(meeting => meeting.0)
+      else panic("the model's ball has left the green")
+    if time > time_left - instant { return path + [at.plus(velocity, time_left)] }
+
+    at = at.plus(velocity, time)
+    if @has_corner_at(at) { return none }
+    time_left -= time
+    velocity = velocity.plus(along, -2.0 * velocity.dot(along) / along.dot(along))
+    velocity = Vector { x: -velocity.x, y: -velocity.y }
+    path.push(at)
+  }
+}
+
 fn Room.follows(self, from: Point, swing: Swing, expected: [Vector]) -> Bool {
   path = hit(@hole, from, swing).path.map(point => middle_of(point.at))
   path.size == expected.size
-    and List
-      .filled_by(path.size, i => path[i].plus(expected[i], -1.0))
-      .all(error => max(error.x.abs(), error.y.abs()) < 1.0)
+    and List.filled_by(path.size, i => path[i].is_within(1.0, expected[i])).all(is_near => is_near)
 }
 
 // A stroke that meets a corner's very point is left to that rule's own test.
 fn Room.strays(self, from: Point, swing: Swing) -> Bool {
-  expected = mirrored_path(@faces, middle_of(from), swing)
-  not @follows(from, swing, expected) and not meets_a_point(expected, @corners)
+  @mirrored_path(middle_of(from), swing) is some(expected) and not @follows(from, swing, expected)
 }
 
 fn tees_of(green: Green) -> List<Point> {
@@ -200,10 +191,8 @@ test "a ball that comes near a seam or a corner is mirrored by each face that it
 
 test "a ball that meets a corner's very point, or a seam's, counts as a hair lower" {
   set_time_limit(2m)
-  var strays = List<Stroke>(), tried = 0
-  for layout in layouts {
-    green = layout.green(each(0..4), false)
-    room = Room(green, tees_of(green)[0])
+  var strays = List<Stroke>(), at_corners = 0
+  for room in every_room() {
     for aim in 0..360 {
       // A ball's middle is at a half, so it's only in line with a point if both of these are odd.
       velocity = velocity_of(aim)
@@ -212,19 +201,21 @@ test "a ball that meets a corner's very point, or a seam's, counts as a hair low
       if across % 2 == 0 or down % 2 == 0 { continue }
 
       for face in room.faces {
-        from = face.to.plus(Point { x: -(5 * across + 1) / 2, y: -(5 * down + 1) / 2 })
-        if not (green.is_open(from) and green.is_open(from.plus(Point { x: 0, y: 1 }))) { continue }
+        from = face.to.minus(Point { x: (5 * across + 1) / 2, y: (5 * down + 1) / 2 })
+        if not [from, from.plus(Point { x: 0, y: 1 })].all(at => room.hole.green.is_open(at)) {
+          continue
+        }
+
         swing = Swing { aim, strength: 5 }
-        lower = middle_of(from).plus(Vector { x: 0.0, y: 1.0 }, hair)
-        expected = mirrored_path(room.faces, lower, swing)
-        expect meets_a_point(expected, [face.to])
-        tried += 1
+        if room.mirrored_path(middle_of(from), swing) is none { at_corners += 1 }
+        expected = room.mirrored_path(middle_of(from).plus(Vector { x: 0.0, y: 1.0 }, hair), swing)
+          else panic("a hair lower misses the point")
         if not room.follows(from, swing, expected) { strays.push(Stroke { from, swing }) }
       }
     }
   }
 
-  expect tried > 10_000
+  expect at_corners > 10_000
   expect (strays.size, strays.first()) == (0, none)
 }
 

@@ -1,8 +1,8 @@
 // What the page tests do and read, in a player's terms. They all play course 1.
 import test_tabs { BrowserTab, css, wait }
 
-// The shortest ways round the first three holes with the starting swings. Their pars are 2, 2, 3.
-pub const easy_plans: List<List<Int>> = [[1, 1, 2, 2], [3, 2, 2], [3, 1, 1, 1, 1]]
+// Ways round the first three holes with the starting swings. Their pars are 2, 2, 3.
+pub const easy_plans: List<List<Int>> = [[1, 1, 2, 2], [3, 2, 2], [1, 1, 1, 1, 3]]
 
 pub fn miniature(hole: Int) -> Text { ".wall li:nth-child({hole}) button" }
 

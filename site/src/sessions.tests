@@ -47,7 +47,7 @@ const blank = Card {
 // On course 1, three holes are solved, and one is begun.
 const begun = Card {
   ..blank,
-  lists: [[1, 1, 2, 2], [3, 2, 2], [3, 1, 1, 1, 1], [], [2, 1], [], [], [], []],
+  lists: [[1, 1, 2, 2], [3, 2, 2], [1, 1, 1, 1, 3], [], [2, 1], [], [], [], []],
 }
 
 // `held` is a swing that's being changed, which is shown but isn't yet saved. Each course has its

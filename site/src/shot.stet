@@ -1,4 +1,5 @@
 // How the ball rolls. A swing gives it energy, and it moves in equal steps until that's used up.
+import ./edges { Motion, first_crossed, way_to_go }
 import ./green { Green, Point, tile_size }
 import ./swing { Swing }
 
@@ -15,12 +16,11 @@ pub const max_sinking_energy = 25
 
 pub data Hole { name: Text, green: Green, tee: Point, cup: Point } where green.is_open(tee)
 
-// Between one waypoint and the next, the ball rolls straight and loses energy evenly.
+// Between one waypoint and the next, the ball rolls straight and loses energy evenly. A bounce
+// comes partway through a step, and has the energy that the step began with.
 pub data Waypoint { at: Point, energy: Int }
 
 pub data Shot { path: List<Waypoint>, end: Point, is_holed: Bool }
-
-data Motion { at: Point, heading: Point }
 
 pub fn hit(hole: Hole, from: Point, swing: Swing) -> Shot {
   claim terminates
@@ -45,13 +45,13 @@ pub fn hit(hole: Hole, from: Point, swing: Swing) -> Shot {
   var path: List<Waypoint> = [Waypoint { at: from, energy }]
 
   while energy > 0 and not is_holed {
-    (old_heading, was_in_sand) = (ball.heading, is_in_sand)
+    was_in_sand = is_in_sand
+    ball = step(hole.green, ball, energy, edit path)
     energy = max(energy - (if is_in_sand { sand_drag } else { 1 }), 0)
-    ball = step(hole.green, ball)
     is_in_sand = hole.green.is_sandy(ball.at)
     is_holed = energy <= max_sinking_energy and ball.at.is_within(cup_radius, hole.cup)
 
-    if ball.heading != old_heading or is_in_sand != was_in_sand or energy == 0 or is_holed {
+    if is_in_sand != was_in_sand or energy == 0 or is_holed {
       path.push(Waypoint { at: ball.at, energy })
     }
   }
@@ -67,60 +67,39 @@ fn first_step(swing: Swing) -> Point {
   }
 }
 
-// A step that would end inside a wall is reflected in the face that it crossed.
-fn step(green: Green, ball: Motion) -> Motion {
+// Follows one step from tile to tile, and adds each bounce to the path. Whenever the ball meets a
+// face, what's left of the step is mirrored in it.
+fn step(green: Green, ball: Motion, energy: Int, edit path: List<Waypoint>) -> Motion {
   claim if green.is_open(ball.at) { green.is_open(result.at) }
-
-  ahead = Motion { at: ball.at.plus(ball.heading), heading: ball.heading }
-  if green.is_open(ahead.at) { return ahead }
-
-  if green.tile_at(ahead.at) is :bank(corner) {
-    banked = ahead.off_bank(is_rising: corner is :top_left | :bottom_right)
-    if green.is_open(banked.at) { return banked }
+  claim path.starts_with(old path)
+  claim if green.is_open(ball.at) {
+    every point in path[(old path).size..] { green.is_open(point.at) }
   }
 
-  for bounced in [ahead.off_side(ball.at), ahead.off_end(ball.at)] {
-    if green.is_open(bounced.at) { return bounced }
-  }
+  // No bounce speeds the ball up or slows it down.
+  claim squared(result.heading) == squared(ball.heading)
 
-  // It has gone squarely into a corner, and comes back the way it went in.
-  Motion { at: ball.at, heading: Point { x: -ball.heading.x, y: -ball.heading.y } }
-}
+  // Most steps stay on one tile's open ground, which has no wall between any two of its points.
+  var origin = ball.at.tile_origin()
+  ahead = ball.at.plus(ball.heading)
+  if ahead.tile_origin() == origin and green.is_open(ahead) { return Motion { ..ball, at: ahead } }
 
-// Reflects the ball in its tile's diagonal, which rises to the right or else falls.
-fn Motion.off_bank(self, is_rising: Bool) -> Motion {
-  (x, y) = (@at.x.floor_mod(tile_size), @at.y.floor_mod(tile_size))
-  if is_rising {
-    depth = tile_size - 1 - x - y
-    Motion {
-      at: @at.plus(Point { x: depth, y: depth }),
-      heading: Point { x: -@heading.y, y: -@heading.x },
-    }
-  } else {
-    Motion {
-      at: @at.plus(Point { x: y - x, y: x - y }),
-      heading: Point { x: @heading.y, y: @heading.x },
+  var local = Motion { ..ball, at: ahead.minus(origin) }
+  while first_crossed(green.tile_at(origin), local) is some(edge) {
+    decreases way_to_go(green.tile_at(origin), local.at)
+    invariant origin == origin.tile_origin()
+    invariant if green.is_open(ball.at) { green.tile_at(origin) != :wall }
+
+    onward = Point { x: edge.across * tile_size, y: edge.down * tile_size }
+    if edge.opens_onto(green.tile_at(origin.plus(onward))) {
+      (origin, local.at) = (origin.plus(onward), local.at.minus(onward))
+    } else {
+      path.push(Waypoint { at: origin.plus(edge.crossing(local)), energy })
+      local = edge.mirror(local)
     }
   }
+
+  Motion { ..local, at: origin.plus(local.at) }
 }
 
-fn Motion.off_side(self, from: Point) -> Motion {
-  Motion {
-    at: Point { x: folded_back(from.x, @at.x), y: @at.y },
-    heading: Point { x: -@heading.x, y: @heading.y },
-  }
-}
-
-fn Motion.off_end(self, from: Point) -> Motion {
-  Motion {
-    at: Point { x: @at.x, y: folded_back(from.y, @at.y) },
-    heading: Point { x: @heading.x, y: -@heading.y },
-  }
-}
-
-// Reflects a coordinate in the edge between its tile and the one that it came from. One that
-// hasn't crossed an edge is left as it is.
-fn folded_back(from: Int, to: Int) -> Int {
-  (from_edge, to_edge) = (from.round_down(tile_size), to.round_down(tile_size))
-  if from_edge == to_edge { to } else { 2 * max(from_edge, to_edge) - 1 - to }
-}
+spec fn squared(heading: Point) -> Int { heading.x * heading.x + heading.y * heading.y }

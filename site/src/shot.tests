@@ -64,8 +64,7 @@ test "a ball that stops on the rim drops, and one that stops just short doesn't"
 
 test "the path has the start, each bounce and the end" {
   shot = hit(open_hole(), tile_center(1, 4), Swing { aim: 270, strength: 30 })
-  expect shot.path.map(point => (point.at.x, point.energy))
-    == [(15_000, 60), (599, 34), (20_999, 0)]
+  expect shot.path.map(point => (point.at.x, point.energy)) == [(15_000, 60), (0, 35), (20_999, 0)]
 }
 
 // The first step is the only place where floats are used.
