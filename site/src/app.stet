@@ -1,3 +1,4 @@
+import widgets/dialog
 import widgets/tooltips { Tooltips }
 import ./bag { Bag }
 import ./game
@@ -11,6 +12,18 @@ import ./wall { Wall }
 claim never uses Storage.set except [locker.save]
 claim never uses locker.save except [game.save]
 claim never uses game.save except [game.keep, game.return_to]
+
+// A round is started over only once the player has said yes, and nothing else gets a way round
+// that.
+claim before game.start_over() { dialog.confirm returned true }
+
+claim never uses game.keep except [
+  game.play_swing,
+  game.rewind,
+  game.keep_draft,
+  game.show_designers_round,
+  game.start_over,
+]
 
 view Page() {
   <div class="game dark" on.keydown={keys.press(event)} on.keyup={keys.release(event)}>

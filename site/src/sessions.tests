@@ -25,6 +25,7 @@ type Step =
   | undo
   | redo
   | start_over
+  | think_better
   | take_back_elsewhere(Near)
   | turn_elsewhere(SwingNumber)
   | turn_other_course_elsewhere(SwingNumber)
@@ -137,6 +138,14 @@ fn set_aim(tab: BrowserTab, number: Int, card: Card) {
   tab.type("Aim", "{card.swings[number - 1].aim}")
 }
 
+// Nothing changes until the question is answered, whatever keys are pressed meanwhile.
+fn Model.ask_to_start_over(self, tab: BrowserTab) {
+  tab.click("Start this course over")
+  for key in ["1", "backspace", "ctrl+z"] { tab.press(key) }
+  expect tab.texts(css("dialog h2")) == ["Start course {@course + 1} over?"]
+  expect (tab.stored(:local, "rounds") else "").starts_with(@saved_rounds())
+}
+
 fn Model.take_step(edit self, tab: BrowserTab, step: Step) {
   match step {
     :play(index, number) => {
@@ -185,8 +194,13 @@ fn Model.take_step(edit self, tab: BrowserTab, step: Step) {
       @save(card)
     }
     :start_over => if @shown() != blank {
-      tab.click("Start this course over")
+      @ask_to_start_over(tab)
+      tab.click("Start over")
       @change_to(blank)
+    }
+    :think_better => if @shown() != blank {
+      @ask_to_start_over(tab)
+      tab.click("Keep my round")
     }
     :take_back_elsewhere(index) => {
       other = open_tab(tab.address())
@@ -297,6 +311,7 @@ test "the page agrees with the model when something else happens in the middle o
     :undo,
     :redo,
     :start_over,
+    :think_better,
     :take_back_elsewhere(0),
     :turn_elsewhere(2),
     :turn_elsewhere(3),

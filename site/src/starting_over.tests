@@ -1,5 +1,6 @@
 import test_tabs { BrowserTab, css, open_tab }
-import ./player { set_swing, solve_three, swings, totals }
+import ./keys
+import ./player { play, set_swing, solve_three, swings, totals }
 
 with test_tabs
 
@@ -50,4 +51,74 @@ test "starting over clears the swings and the holes, and is one step to undo" {
   expect round_shown(tab) == ["30° · 30", "150° · 45", "270° · 60", "0 of 9", "0", "Even"]
   tab.click("Undo")
   expect round_shown(tab) == before and totals(tab) == ["3 of 9", "12", "+5"]
+}
+
+test "none of the game's keys does anything while the question is open" {
+  tab = open_tab("/")
+  solve_three(tab)
+  play(tab, 4, [1, 2])
+  tab.click("Undo")
+  before = tab.screen()
+  tab.click("Start this course over")
+  tab.press(each(keys.commands.map(command => command.keys.replace("mod", "ctrl"))))
+  tab.click("Keep my round")
+  expect tab.screen() == before
+}
+
+test "the keys still do nothing after a click on the question's words, or outside it" {
+  tab = open_tab("/")
+  solve_three(tab)
+  before = round_shown(tab)
+  tab.click("Start this course over")
+  tab.point_at(css(each("dialog h2", "h1")), 5.0, 5.0)
+  tab.pointer_down()
+  tab.pointer_up()
+  for key in ["backspace", "right"] { tab.press(key) }
+  expect question(tab) != [] and round_shown(tab) == before
+  tab.press("escape")
+  expect question(tab) == [] and round_shown(tab) == before
+}
+
+test "the question goes when its course is left, and doesn't come back with it" {
+  tab = open_tab("/")
+  solve_three(tab)
+  tab.click("Next course")
+  play(tab, 1, [1, 3, 1, 1])
+  tab.click("Start this course over")
+  expect question(tab) == ["Start course 2 over?", "1 hole is solved. {undo_warning}"]
+  tab.back()
+  expect question(tab) == [] and totals(tab)[0] == "3 of 9"
+  tab.forward()
+  expect question(tab) == [] and totals(tab)[0] == "1 of 9"
+
+  tab.click("Start this course over")
+  tab.click("Start over")
+  expect totals(tab)[0] == "0 of 9"
+  tab.back()
+  expect totals(tab)[0] == "3 of 9"
+}
+
+test "the question counts a hole that another tab solves, and Undo gives that back too" {
+  (tab, other) = (open_tab("/"), open_tab("/"))
+  play(tab, 4, [1])
+  tab.click("Start this course over")
+  expect question(tab) == ["Start course 1 over?", "No holes are solved. {undo_warning}"]
+  play(other, 1, [1, 1, 2, 2])
+  play(open_tab("/?course=2"), 1, [1, 3, 1, 1])
+  expect question(tab) == ["Start course 1 over?", "1 hole is solved. {undo_warning}"]
+  expect tab.is_focused("Keep my round")
+  tab.click("Start over")
+  expect totals(other)[0] == "0 of 9" and totals(open_tab("/?course=2"))[0] == "1 of 9"
+  tab.click("Undo")
+  expect totals(tab)[0] == "1 of 9"
+}
+
+test "an arrow that's let go while the question is open still keeps its change" {
+  tab = open_tab("/")
+  tab.key_down("right")
+  tab.click("Start this course over")
+  tab.key_up("right")
+  tab.click("Keep my round")
+  tab.reload()
+  expect swings(tab)[0] == "31° · 30"
 }
