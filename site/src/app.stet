@@ -33,6 +33,7 @@ view Page() {
       <Bag/>
       <Wall/>
     </main>
+    <dialog.ConfirmDialog/>
     <Tooltips/>
   </div>
 }

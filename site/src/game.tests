@@ -51,6 +51,7 @@ test "starting over clears the swings and the holes, and can be undone" {
   solve_three(tab)
   tab.type("Aim", "0")
   tab.click("Start this course over")
+  tab.click("Start over")
   expect swings(tab) == ["30° · 30", "150° · 45", "270° · 60"]
   expect tab.count(css(".wall .number, .lost")) == 0
   tab.click("Undo")

@@ -79,7 +79,9 @@ test "a move can't erase what another tab saved at the same moment" {
   play(tab, 4, [2])
   play(tab, 1, [])
   play_elsewhere_unheard(tab)
-  tab.click(each("Play swing 3", "Undo", "Start this course over"))
+  button = each("Play swing 3", "Undo", "Start this course over")
+  tab.click(button)
+  if button == "Start this course over" { tab.click("Start over") }
   expect tab.texts(css("{miniature(1)} .number")) == ["1", "1", "2", "2"]
   expect swings(tab)[2] == "270° · 59"
   expect tab.is_disabled("Undo") and tab.is_disabled("Redo")

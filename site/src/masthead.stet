@@ -1,10 +1,12 @@
 // The bar along the top of the page.
 import icons { Icon }
+import widgets/dialog
 import ./course { last_course }
 import ./game
 import ./help { Help }
 import ./locker
 import ./round { Round }
+import ./words
 
 pub view Masthead() {
   var shows_help = false
@@ -25,12 +27,7 @@ pub view Masthead() {
       disabled={not game.can_redo}
       on.click={game.redo_change()}
     />
-    <Tool
-      label="Start this course over"
-      icon={icons.eraser}
-      disabled={game.round == Round()}
-      on.click={game.start_over()}
-    />
+    <StartOver key={locker.course_number} number={locker.course_number}/>
     <Tool label="How to play" icon={icons.circle_help} on.click={@shows_help = true}/>
   </header>
   if @shows_help { <Help on.close={@shows_help = false}/> }
@@ -52,6 +49,33 @@ view Courses(number: Int) {
       on.click={locker.open_course(number + 1)}
     />
   </nav>
+}
+
+// Each course has its own, so leaving a course withdraws the question about it.
+view StartOver(number: Int) {
+  var is_asking = false
+
+  task ask {
+    run while @is_asking
+    restart on game.card.solved  // Another tab can change this while the question is open.
+
+    is_sure = await dialog.confirm(
+      "Start course {number} over?",
+      detail: words.at_stake(game.card.solved),
+      accept: "Start over",
+      decline: "Keep my round",
+      is_destructive: true,
+    )
+    @is_asking = false
+    if is_sure { game.start_over() }
+  }
+
+  <Tool
+    label="Start this course over"
+    icon={icons.eraser}
+    disabled={game.round == Round()}
+    on.click={@is_asking = true}
+  />
 }
 
 view Tool(label: Str, icon: icons.Drawing, ...button) {

@@ -54,26 +54,43 @@ test "starting over clears the swings and the holes, and is one step to undo" {
 }
 
 test "none of the game's keys does anything while the question is open" {
+  set_time_limit(2m)
   tab = open_tab("/")
-  solve_three(tab)
   play(tab, 4, [1, 2])
   tab.click("Undo")
   before = tab.screen()
-  tab.click("Start this course over")
-  tab.press(each(keys.commands.map(command => command.keys.replace("mod", "ctrl"))))
-  tab.click("Keep my round")
-  expect tab.screen() == before
+  for command in keys.commands {
+    tab.click("Start this course over")
+    tab.press(command.keys.replace("mod", "ctrl"))
+    tab.click("Keep my round")
+    expect tab.screen() == before
+  }
+
+  // They work again as soon as it's closed.
+  tab.press("backspace")
+  expect tab.count(css(".wall .number")) == 0
 }
 
-test "the keys still do nothing after a click on the question's words, or outside it" {
+test "the keys still do nothing after a stray click or Tab has moved the focus" {
+  set_time_limit(2m)
   tab = open_tab("/")
-  solve_three(tab)
+  play(tab, 1, [1])
   before = round_shown(tab)
   tab.click("Start this course over")
-  tab.point_at(css(each("dialog h2", "h1")), 5.0, 5.0)
-  tab.pointer_down()
-  tab.pointer_up()
-  for key in ["backspace", "right"] { tab.press(key) }
+
+  // A test's pointer can only leave the dialog while it's down.
+  tab.point_at(css("dialog h2"), 5.0, 5.0)
+  for x in [5.0, -200.0, -200.0] {
+    tab.pointer_down()
+    tab.point_at(css("dialog h2"), x, 5.0)
+    tab.pointer_up()
+    for key in ["1", "right"] { tab.press(key) }
+  }
+
+  for _ in 0..4 {
+    for key in ["tab", "1", "right"] { tab.press(key) }
+  }
+
   expect question(tab) != [] and round_shown(tab) == before
   tab.press("escape")
   expect question(tab) == [] and round_shown(tab) == before

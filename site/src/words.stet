@@ -72,6 +72,12 @@ pub fn news(card: Scorecard, course: Course, lost_holes: [Int]) -> Text {
   "All nine in {card.total} strokes! {challenge}"
 }
 
+// What a player should know before starting a course over.
+pub fn at_stake(solved: Int) -> Text {
+  count = if solved == 0 { "No holes are" } else { solved.with_noun("hole is", "holes are") }
+  "{count} solved. Undo gives your round back only until you reload or close this tab."
+}
+
 pub fn reading(swing: Swing) -> Text { "{swing.aim}° · {swing.strength}" }
 
 pub fn usage(indexes: [Int]) -> Text {
