@@ -1,5 +1,5 @@
 // What a player is told when the page opens on a damaged save.
-import test_tabs { BrowserTab, open_tab, wait }
+import test_tabs { BrowserTab, css, open_tab, wait }
 import ./player { play, solve_three, strokes, totals }
 
 with test_tabs
@@ -39,4 +39,69 @@ test "a damaged round is mentioned even if it's another course's" {
   expect totals(tab)[0] == "3 of 9" and tab.is_visible(notice)
   reload_with(tab, sound)
   expect totals(tab)[0] == "3 of 9" and not tab.is_visible(notice)
+}
+
+// Up to three characters of a save are replaced, or it's cut short there.
+type Smudge = cut_short | gap | letter | quote | bracket
+type Width = Int where 1 <= it <= 3
+
+fn smudged(text: Str, at: Int, width: Width, smudge: Smudge) -> Text {
+  rest = text[min(at + width, text.size)..]
+  text[..at] + match smudge {
+    :cut_short => ""
+    :gap => rest
+    :letter => "x{rest}"
+    :quote => "\"{rest}"
+    :bracket => "]{rest}"
+  }
+}
+
+// Each round has a stroke and a changed swing, so no smudge can turn it into a sound, blank one.
+fn open_with_two_rounds() -> BrowserTab {
+  tab = open_tab("/")
+  for key in ["right", "1"] { tab.press(key) }
+  tab.click("Next course")
+  for key in ["right", "2"] { tab.press(key) }
+  tab
+}
+
+fn expect_told_of_any_loss(tab: BrowserTab, text: Str) {
+  reload_with(tab, text)
+  is_told = tab.is_visible(notice)
+  var kept = 0
+  for course in 1..=2 {
+    tab.visit("/?course={course}")
+    if tab.is_enabled("Start this course over") { kept += 1 }
+  }
+
+  expect is_told == (kept < 2)
+}
+
+test "the notice shows just when a course has lost its round" (
+  at: u16,
+  width: Width,
+  smudge: Smudge,
+) {
+  set_time_limit(2m)
+  tab = open_with_two_rounds()
+  sound = tab.stored(:local, "rounds") else ""
+  expect_told_of_any_loss(tab, smudged(sound, Int(at) % sound.size, width, smudge))
+}
+
+test "the notice also shows just then if the damage leaves good JSON" {
+  tab = open_with_two_rounds()
+  sound = tab.stored(:local, "rounds") else ""
+  damaged = each([
+    `{}`,
+    `null`,
+    `{"rounds":null}`,
+    sound.replace(`"rounds"`, `"hounds"`),
+    sound.replace(`"aim":31`, `"aim":360`),
+    sound.replace(`[2,{`, `[1000,{`),
+    sound.replace(`[2,{`, `[1,{`),
+    sound.replace(`"last_played":2`, `"last_played":0`),
+    sound.replace(`"last_played"`, `"lost_played"`),
+  ])
+  expect damaged != sound
+  expect_told_of_any_loss(tab, damaged)
 }
