@@ -5,6 +5,7 @@ import ./game
 import ./keys
 import ./locker
 import ./masthead { Masthead }
+import ./notice { DamageNotice }
 import ./stage { Stage }
 import ./wall { Wall }
 
@@ -28,6 +29,7 @@ claim never uses game.keep except [
 view Page() {
   <div class="game dark" on.keydown={keys.press(event)} on.keyup={keys.release(event)}>
     <Masthead/>
+    <DamageNotice/>
     <main>
       <Stage/>
       <Bag/>

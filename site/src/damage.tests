@@ -1,5 +1,6 @@
 // What a player is told when the page opens on a damaged save.
 import test_tabs { BrowserTab, css, open_tab, wait }
+import ./fixtures { Smudge, smudged }
 import ./player { play, solve_three, strokes, totals }
 
 with test_tabs
@@ -23,7 +24,6 @@ test "a save that can't be read is mentioned until the notice is dismissed" {
   wait(10m)
   expect tab.is_visible(notice)
   tab.click("Dismiss")
-  wait(1s)
   expect not tab.is_visible(notice)
   tab.reload()
   expect strokes(tab) == "1" and not tab.is_visible(notice)
@@ -39,21 +39,6 @@ test "a damaged round is mentioned even if it's another course's" {
   expect totals(tab)[0] == "3 of 9" and tab.is_visible(notice)
   reload_with(tab, sound)
   expect totals(tab)[0] == "3 of 9" and not tab.is_visible(notice)
-}
-
-// Up to three characters of a save are replaced, or it's cut short there.
-type Smudge = cut_short | gap | letter | quote | bracket
-type Width = Int where 1 <= it <= 3
-
-fn smudged(text: Str, at: Int, width: Width, smudge: Smudge) -> Text {
-  rest = text[min(at + width, text.size)..]
-  text[..at] + match smudge {
-    :cut_short => ""
-    :gap => rest
-    :letter => "x{rest}"
-    :quote => "\"{rest}"
-    :bracket => "]{rest}"
-  }
 }
 
 // Each round has a stroke and a changed swing, so no smudge can turn it into a sound, blank one.
@@ -77,18 +62,16 @@ fn expect_told_of_any_loss(tab: BrowserTab, text: Str) {
   expect is_told == (kept < 2)
 }
 
-test "the notice shows just when a course has lost its round" (
-  at: u16,
-  width: Width,
-  smudge: Smudge,
-) {
+test "the notice shows just when a course has lost its round" {
   set_time_limit(2m)
   tab = open_with_two_rounds()
   sound = tab.stored(:local, "rounds") else ""
-  expect_told_of_any_loss(tab, smudged(sound, Int(at) % sound.size, width, smudge))
+  at = each(0, sound.size * 3 / 4, sound.size - 5)
+  expect_told_of_any_loss(tab, smudged(sound, at, 1, each(Smudge.all)))
 }
 
 test "the notice also shows just then if the damage leaves good JSON" {
+  set_time_limit(2m)
   tab = open_with_two_rounds()
   sound = tab.stored(:local, "rounds") else ""
   damaged = each([
@@ -104,4 +87,13 @@ test "the notice also shows just then if the damage leaves good JSON" {
   ])
   expect damaged != sound
   expect_told_of_any_loss(tab, damaged)
+}
+
+test "the notice fits a phone and a laptop, and covers none of the game" {
+  tab = open_tab("/")
+  reload_with(tab, "oops")
+  tab.resize(each(340, 1440), 800)
+  box = tab.bounding_box(css(".notice"))
+  expect not tab.overflows_horizontally(css("html"))
+  expect [".masthead", "main"].all(part => not box.overlaps(tab.bounding_box(css(part))))
 }

@@ -1,4 +1,4 @@
-// Simple holes, on which a test's answers can be worked out by hand.
+// Simple holes, on which a test's answers can be worked out by hand, and ways to damage a save.
 import ./course { Course }
 import ./green { Green, tile_center }
 import ./shot { Hole }
@@ -25,4 +25,18 @@ pub const square_swings = Swings {
 pub fn square_course() -> Course {
   Course.checked(List.filled(9, open_hole()), square_swings, List.filled_by(9, _ => [1, 1]))
     else panic("the square swings should finish it")
+}
+
+pub type Smudge = cut_short | gap | letter | quote | bracket
+
+// Replaces some characters of a text, or cuts it short there.
+pub fn smudged(text: Str, at: Int, width: Int, smudge: Smudge) -> Text {
+  rest = text[min(at + width, text.size)..]
+  text[..at] + match smudge {
+    :cut_short => ""
+    :gap => rest
+    :letter => "x{rest}"
+    :quote => "\"{rest}"
+    :bracket => "]{rest}"
+  }
 }

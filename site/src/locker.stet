@@ -3,9 +3,11 @@ import router
 import storage
 import ./course { CourseNumber }
 import ./round { Round }
-import ./saved_rounds { SavedRounds, read_saved }
+import ./saved_rounds { SavedRounds, loses_rounds, read_saved }
 
-live locker = storage.slot("rounds", SavedRounds {}, from_text: read_saved)
+const storage_key = "rounds"
+
+live locker = storage.slot(storage_key, SavedRounds {}, from_text: read_saved)
 
 // It's read once, so that playing in one tab doesn't move another to a different course.
 var default_course: CourseNumber = @locker.value.last_played
@@ -25,6 +27,11 @@ task name_course_in_address {
 }
 
 pub fn open_course(number: CourseNumber) { router.push("?course={number}") }
+
+// This is so only until the next save, which replaces the damaged text.
+pub fn has_lost_rounds() -> Bool {
+  Storage.get(:local, storage_key) is some(text) and loses_rounds(text)
+}
 
 pub fn save(changed: Round) {
   (number, seen) = (copy @course_number, copy @round)

@@ -45,7 +45,7 @@ pub fn SavedRounds.keep(edit self, number: CourseNumber, seen: Round, changed: R
 }
 
 // The same text, with each of its parts still to be read.
-data Parts { rounds: List<RawJson> = [], last_played: RawJson? = none }
+data Parts { rounds: List<RawJson>, last_played: RawJson? = none }
 Parts is Json
 
 pub fn read_saved(text: Str) -> SavedRounds? {
@@ -53,6 +53,15 @@ pub fn read_saved(text: Str) -> SavedRounds? {
 }
 
 pub proof fn reads_back(saved: SavedRounds) { claim read_saved(json.encode(saved)) == saved }
+
+// Whether reading this text gives fewer rounds than it lists, or finds no list of them.
+pub fn loses_rounds(text: Str) -> Bool {
+  claim if read_saved(text) is none { result }
+
+  parts = json.try_decode<Parts>(text) else return true
+  saved = read_saved(text) else return true
+  saved.rounds.size < parts.rounds.size
+}
 
 // Reads the parts one by one, so that a damaged part costs nothing but itself.
 fn salvage(text: Str) -> SavedRounds? {

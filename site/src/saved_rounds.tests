@@ -1,3 +1,5 @@
+import ./fixtures { Smudge, smudged }
+
 fn round_with(plan: Str) -> Text {
   json.encode(Round()).replace(`"plans":[[],`, `"plans":[` + plan + ",")
 }
@@ -47,4 +49,18 @@ test "of two rounds for one course, the later is read" {
 
 test "text that has no list of rounds can't be read" {
   expect read_saved(each("", "[]", `{"rounds":7}`, `{"rounds":[[1,`)) is none
+}
+
+test "a loss is noticed just when a course's round isn't read, wherever the damage is" {
+  sound = text_of([entry(1, "[1,2]"), entry(7, "[3]")], "7")
+  (width, smudge) = (each(1..=3), each(Smudge.all))
+  for at in 0..sound.size {
+    text = smudged(sound, at, width, smudge)
+    has_both = read_saved(text) is some(saved) and saved.rounds.has(1) and saved.rounds.has(7)
+    expect loses_rounds(text) == not has_both
+  }
+}
+
+test "nothing that the game saves is taken for damage" (saved: SavedRounds) {
+  expect not loses_rounds(json.encode(saved))
 }
