@@ -11,7 +11,7 @@ test "a turned plan keeps its banks against the walls" {
   expect dogleg.green(0, true).tile(0, 8) == :bank(:bottom_left)
 }
 
-// The ball only knows how to bounce off a bank's slope, so its other sides must be out of reach.
+// `Green.read` tells which way a bank leans by its neighbors.
 test "every bank has grass on its two open sides, and on neither of the others" {
   green = each(layouts).green(each(0..4), each(false, true))
   for row in 0..tiles_across {

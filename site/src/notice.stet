@@ -8,7 +8,9 @@ pub view DamageNotice() {
   if @is_shown {
     <div class="notice alert warning">
       <p role="alert">"Some saved rounds couldn't be read, so those courses start afresh."</p>
-      <button class="ghost small" on.click={@is_shown = false}><Icon name={icons.x}/>"Dismiss"</button>
+      <button class="ghost small" on.click={@is_shown = false}>
+        <Icon name={icons.x}/>"Dismiss"
+      </button>
     </div>
   }
 }
