@@ -22,7 +22,7 @@ h2 small { margin-right: 0.3rem; color: var(--quiet); font: 600 0.95rem var(--fo
   box-shadow: inset 0 -3px #0003;
 }
 .play:hover:enabled { filter: brightness(1.1) }
-.play:disabled { opacity: 0.25 }
+.play:disabled { opacity: 1; background: var(--rough); color: var(--quiet); box-shadow: inset 0 0 0 1px var(--line) }
 
 .record { container-type: inline-size; display: flex; align-items: center; flex-wrap: wrap }
 .strokes { display: flex; gap: 0.25rem; margin: 0 auto 0 0; padding: 0; list-style: none }
