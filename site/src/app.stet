@@ -22,6 +22,7 @@ claim never uses game.keep except [
   game.play_swing,
   game.rewind,
   game.keep_draft,
+  game.borrow_swing,
   game.show_designers_round,
   game.start_over,
 ]

@@ -1,6 +1,5 @@
 // The state of the game, and everything that a player can do to it.
 import ./course { CourseNumber, HoleIndex, hole_indexes }
-import ./designer { design }
 import ./histories { Histories }
 import ./locker
 import ./losses { Solutions }
@@ -24,7 +23,7 @@ pub live target = Target { course: locker.course_number, number: @selected }
 var once_solved = Solutions()
 var histories = Histories()
 
-pub live course = design(locker.course_number)
+pub live course = locker.course
 pub live kept = locker.round
 pub live round = if @draft is some(swing) { @kept.with_swing(@selected, swing) } else { @kept }
 pub live card = Scorecard(@course, @round)
@@ -44,7 +43,7 @@ pub live selected_swing = @round.swings.get(@selected)
 
 // What the views draw is the replay of the swings and lists that the player has now. Proofs can't
 // read vars, so these are checked after the events of page tests.
-tested claim @round.plans == locker.round.plans
+tested claim @round.plans == locker.round.plans and @round.is_borrowed == locker.round.is_borrowed
 
 tested claim every number in swing_numbers {
   @round.swings.get(number)
@@ -154,6 +153,12 @@ pub fn drop_draft() {
 pub fn adjust(swing: Swing) {
   try_swing(swing)
   keep_draft()
+}
+
+pub fn borrow_swing(number: SwingNumber) {
+  select(number)
+  keep(@kept.with_loan(@course, number))
+  replay_wall()
 }
 
 pub fn show_designers_round() {

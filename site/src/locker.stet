@@ -2,6 +2,7 @@
 import router
 import storage
 import ./course { CourseNumber }
+import ./designer { design }
 import ./round { Round }
 import ./saved_rounds { SavedRounds, loses_rounds, read_saved }
 
@@ -13,7 +14,8 @@ live locker = storage.slot(storage_key, SavedRounds {}, from_text: read_saved)
 var default_course: CourseNumber = @locker.value.last_played
 
 pub live course_number: CourseNumber = course_in_address() else @default_course
-pub live round = @locker.value.round(@course_number)
+pub live course = design(@course_number)
+pub live round = @locker.value.round(@course_number, @course)
 
 fn course_in_address() -> CourseNumber? {
   CourseNumber.of(try (try router.query("course")).to_int())
@@ -34,6 +36,6 @@ pub fn has_lost_rounds() -> Bool {
 }
 
 pub fn save(changed: Round) {
-  (number, seen) = (copy @course_number, copy @round)
-  @locker.change(it => it.keep(number, seen, changed))
+  (number, played, seen) = (copy @course_number, copy @course, copy @round)
+  @locker.change(it => it.keep(number, played, seen, changed))
 }

@@ -14,14 +14,14 @@ test "a round is still there after a reload, which opens its first unsolved hole
   expect tab.texts(css(".stage h2")) == ["Hole 2 The Gate"] and strokes(tab) == "3 2 2"
 }
 
-test "only swings and lists of swing numbers are saved" {
+test "only swings, lists of swing numbers and the mark of borrowing are saved" {
   tab = open_tab("/")
   play(tab, 2, [3, 2, 2])
   saved = tab.stored(:local, "rounds") else ""
   expect saved
     == `{"rounds":[[1,{"swings":{"first":{"aim":30,"strength":30},`
       + `"second":{"aim":150,"strength":45},"third":{"aim":270,"strength":60}},`
-      + `"plans":[[],[3,2,2],[],[],[],[],[],[],[]]}]],"last_played":1}`
+      + `"plans":[[],[3,2,2],[],[],[],[],[],[],[]],"is_borrowed":false}]],"last_played":1}`
 
   // A saved list is replayed, and not trusted.
   tab.store(:local, "rounds", saved.replace("[3,2,2]", "[3,2,1]"))

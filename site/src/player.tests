@@ -18,6 +18,27 @@ pub fn solve_three(tab: BrowserTab) {
   for index, plan in easy_plans { play(tab, index + 1, plan) }
 }
 
+// The starting swings' lists for the whole course, which come to 43 against a par of 28.
+pub const the_43 = "1122 322 11113 222113 12121 11121 1311 11233 323133"
+
+// Plays a list on each hole in turn, from the keyboard.
+pub fn play_lists(tab: BrowserTab, lists: Str) {
+  for index, list in lists.words().list() {
+    tab.click(css(miniature(index + 1)))
+    for key in list.chars { tab.press("{key}") }
+  }
+}
+
+pub fn borrow(tab: BrowserTab, button: Str) {
+  tab.click(css(".wall > .link"))
+  tab.click(button)
+}
+
+pub fn start_over(tab: BrowserTab) {
+  tab.click("Start this course over")
+  tab.click("Start over")
+}
+
 pub fn strokes(tab: BrowserTab) -> Text { tab.texts(css(".strokes li:not(.vacant)")).join(" ") }
 
 // The holes solved, the total, and how that stands to par.

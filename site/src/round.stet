@@ -1,15 +1,14 @@
-// A player's round: three swings, and a list of swing numbers for each hole. Nothing else is kept.
+// A player's round: three swings, a list of swing numbers for each hole, and whether it's borrowed.
 // Where a ball lies, and whether its hole is solved, are always worked out from these.
-import json { Json }
 import ./course { Course, HoleIndex, hole_count, hole_indexes }
 import ./route { Plan, max_strokes, replay, sinks_after }
 import ./swing { Swing, SwingNumber, Swings, starting_swings }
 
-pub data Round { swings: Swings, plans: List<Plan> } where plans.size == hole_count
-pub Round is Json
+pub data Round { swings: Swings, plans: List<Plan>, is_borrowed: Bool }
+  where plans.size == hole_count
 
 pub fn Round.new() -> Round {
-  Round { swings: starting_swings, plans: List.filled_by(hole_count, _ => []) }
+  Round { swings: starting_swings, plans: List.filled_by(hole_count, _ => []), is_borrowed: false }
 }
 
 pub spec fn Round.strokes_on(self, course: Course, index: HoleIndex) -> Int? {
@@ -19,19 +18,30 @@ pub spec fn Round.strokes_on(self, course: Course, index: HoleIndex) -> Int? {
 
 spec fn differs_only_on(index: HoleIndex, after: Round, before: Round) -> Bool {
   after.swings == before.swings
+    and after.is_borrowed == before.is_borrowed
     and every other in 0..hole_count { other == index or after.plans[other] == before.plans[other] }
 }
 
 // The lists stay as they are, even those that no longer work, so changing back restores them all.
 pub fn Round.with_swing(self, number: SwingNumber, swing: Swing) -> Round {
-  claim result.plans == @plans
+  claim result.plans == @plans and result.is_borrowed == @is_borrowed
   claim every other: SwingNumber {
     result.swings.get(other) == if other == number { swing } else { @swings.get(other) }
   }
 
   var swings = @swings
   swings.set(number, swing)
-  Round { swings, plans: @plans }
+  Round { ..self, swings }
+}
+
+pub fn Round.with_loan(self, course: Course, number: SwingNumber) -> Round {
+  claim result.is_borrowed and result.plans == @plans
+  claim every other: SwingNumber {
+    result.swings.get(other)
+      == (if other == number { course.designer_swings } else { @swings }).get(other)
+  }
+
+  Round { ..@with_swing(number, course.designer_swings.get(number)), is_borrowed: true }
 }
 
 pub proof fn adjusting_is_safe(course: Course, round: Round, number: SwingNumber, swing: Swing) {
@@ -80,6 +90,7 @@ pub fn Round.rewind(edit self, index: HoleIndex, kept: Size) {
 
 pub fn designers_round(course: Course) -> Round {
   claim every index in 0..hole_count { result.strokes_on(course, index) == course.par(index) }
+  claim result.is_borrowed
 
-  Round { swings: course.designer_swings, plans: course.designer_plans }
+  Round { swings: course.designer_swings, plans: course.designer_plans, is_borrowed: true }
 }

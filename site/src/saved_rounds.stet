@@ -1,35 +1,71 @@
 // The rounds that a browser has saved, and how they're changed and read back.
 import json { Json, RawJson }
-import ./course { CourseNumber, hole_count }
+import ./course { Course, CourseNumber, hole_count }
 import ./round { Round }
-import ./swing { SwingNumber, swing_numbers }
+import ./route { Plan }
+import ./swing { SwingNumber, Swings, swing_numbers }
 
-pub data SavedRounds { rounds: Map<CourseNumber, Round> = Map(), last_played: CourseNumber = 1 }
+// A round that was saved before borrowing was marked doesn't say whether it's borrowed.
+pub data SavedRound { swings: Swings, plans: List<Plan>, is_borrowed: Bool? = none }
+  where plans.size == hole_count
+
+pub SavedRound is Json
+
+pub fn SavedRound.of(round: Round) -> SavedRound {
+  claim every course: Course { result.on(course) == round }
+
+  SavedRound { swings: round.swings, plans: round.plans, is_borrowed: round.is_borrowed }
+}
+
+pub fn SavedRound.on(self, course: Course) -> Round {
+  is_borrowed = @is_borrowed else (@swings == course.designer_swings)
+  Round { swings: @swings, plans: @plans, is_borrowed }
+}
+
+pub data SavedRounds {
+  rounds: Map<CourseNumber, SavedRound> = Map(),
+  last_played: CourseNumber = 1,
+}
+
 pub SavedRounds is Json { is_saved = true }
 
-pub fn SavedRounds.round(self, number: CourseNumber) -> Round { @rounds.get(number) else Round() }
+pub fn SavedRounds.round(self, number: CourseNumber, course: Course) -> Round {
+  @rounds.get(number)?.on(course) else Round()
+}
 
 // Saves a player's change to the round that they had `seen`. Another tab may have saved that round
 // since, and whichever swings and lists it changed stay as it left them.
-pub fn SavedRounds.keep(edit self, number: CourseNumber, seen: Round, changed: Round) {
-  spec newest = (old @rounds).get(number) else seen
+pub fn SavedRounds.keep(
+  edit self,
+  number: CourseNumber,
+  course: Course,
+  seen: Round,
+  changed: Round,
+) {
+  spec newest = (old @rounds).get(number)?.on(course) else seen
   claim @last_played == number
   claim every other: CourseNumber {
     other == number or @rounds.get(other) == (old @rounds).get(other)
   }
 
-  claim if newest == seen { @round(number) == changed }
+  claim if newest == seen { @round(number, course) == changed }
   claim every index in 0..hole_count {
     source = if newest.plans[index] == seen.plans[index] { changed } else { newest }
-    @round(number).plans[index] == source.plans[index]
+    @round(number, course).plans[index] == source.plans[index]
   }
 
   claim every swing: SwingNumber {
     source = if newest.swings.get(swing) == seen.swings.get(swing) { changed } else { newest }
-    @round(number).swings.get(swing) == source.swings.get(swing)
+    @round(number, course).swings.get(swing) == source.swings.get(swing)
   }
 
-  var merged = copy (@rounds.get(number) else seen)
+  // A borrowed swing can't get into an unmarked round by way of another tab.
+  claim if newest != seen {
+    @round(number, course).is_borrowed == (newest.is_borrowed or changed.is_borrowed)
+  }
+
+  var merged = @rounds.get(number)?.on(course) else seen
+  merged.is_borrowed = changed.is_borrowed or (merged.is_borrowed and merged != seen)
   for index in 0..hole_count {
     if merged.plans[index] == seen.plans[index] { merged.plans[index] = changed.plans[index] }
   }
@@ -40,7 +76,7 @@ pub fn SavedRounds.keep(edit self, number: CourseNumber, seen: Round, changed: R
     }
   }
 
-  @rounds[number] = merged
+  @rounds[number] = SavedRound.of(merged)
   @last_played = number
 }
 
@@ -91,6 +127,6 @@ fn salvage(text: Str) -> SavedRounds? {
   saved
 }
 
-fn read_round(part: RawJson) -> (CourseNumber, Round)? {
-  json.try_decode<(CourseNumber, Round)>(part.text())
+fn read_round(part: RawJson) -> (CourseNumber, SavedRound)? {
+  json.try_decode<(CourseNumber, SavedRound)>(part.text())
 }

@@ -4,6 +4,7 @@ import ./swing { Swing }
 // Holes 1 and 2 are solved, hole 3 isn't, and hole 4 has a stroke left over.
 fn mixed_round() -> Round {
   Round {
+    ..Round(),
     swings: square_swings,
     plans: [[1, 1], [2, 1, 1, 3], [2, 2, 1], [1, 1, 3], [], [], [], [], []],
   }

@@ -21,6 +21,9 @@ pub view Secret() {
         <p>
           "This course was built around three swings that finish it in {game.course.total_par()} strokes. You can take them one at a time, in place of your own. Undo gives yours back, until you reload or close this tab."
         </p>
+        <p class="caution">
+          "Borrowing marks your round, and a borrowed round can't be your best."
+        </p>
         // Someone who has finished can compare, without giving up their own round.
         if game.card.is_complete() {
           <div class="loans">
@@ -57,8 +60,7 @@ view Loan(number: SwingNumber, on.borrow) {
     class="swing-{number}"
     disabled={@is_in_hand}
     on.click={
-      game.select(number)
-      game.adjust(@swing)
+      game.borrow_swing(number)
       on.borrow()
     }
   >

@@ -11,7 +11,7 @@ test "the designer's round finishes the course in par, and Undo gives the player
   tab.click(offer)
   tab.click("Show the whole solution")
   expect totals(tab) == ["9 of 9", "28", "Even"]
-  expect tab.is_visible("All nine in 28 strokes! That matches the designer.")
+  expect tab.is_visible("All nine in 28 strokes, with borrowed swings.")
   tab.click("Undo")
   expect tab.texts(css(".wall .number")) == ["2"] and swings(tab)[0] == "30° · 30"
 }

@@ -227,7 +227,7 @@ fn Model.saved_rounds(self) -> Text {
   for index, card in @saved {
     rounds.push(
       json.fill(
-        `[?,{"swings":{"first":?,"second":?,"third":?},"plans":?}]`,
+        `[?,{"swings":{"first":?,"second":?,"third":?},"plans":?,"is_borrowed":false}]`,
         index + 1,
         card.swings[0],
         card.swings[1],

@@ -1,5 +1,6 @@
 // The wall of miniature greens, which is also the scorecard.
 import icons { Icon }
+import ./best_round { BestRound }
 import ./course { HoleIndex, hole_count }
 import ./drawing { view_box }
 import ./game
@@ -12,6 +13,7 @@ import ./words
 pub view Wall() {
   <section class="wall" aria-label="The course">
     <Totals/>
+    <BestRound/>
     <ol class.complete={game.card.is_complete() and not game.is_rolling}>
       for index in 0..hole_count {
         <li style.animation-delay="{index * 70}ms"><Miniature index={index}/></li>
@@ -23,7 +25,7 @@ pub view Wall() {
       class.complete={game.card.is_complete()}
       role="status"
     >
-      {words.news(game.card, game.course, game.lost_holes)}
+      {words.news(game.card, game.course, game.lost_holes, game.round.is_borrowed)}
     </p>
     <Secret/>
   </section>

@@ -56,12 +56,16 @@ pub fn to_par(over_par: Int) -> Text {
   if over_par == 0 { "Even" } else if over_par > 0 { "+{over_par}" } else { "−{-over_par}" }
 }
 
-pub fn news(card: Scorecard, course: Course, lost_holes: [Int]) -> Text {
+pub fn news(card: Scorecard, course: Course, lost_holes: [Int], is_borrowed: Bool) -> Text {
   if not lost_holes.is_empty() {
     return "Lost {holes(lost_holes)}, with {card.solved} still solved."
   }
 
   if not card.is_complete() { return "Only solved holes count. Play them in any order." }
+  if is_borrowed {
+    return "All nine in {card.total} strokes, with borrowed swings."
+  }
+
   over_par = card.over_par(course)
   challenge = match over_par.sign() {
     1 => "Can you get down to {course.total_par()}?"

@@ -9,10 +9,14 @@ expect verdict(4, 3) == "In the cup in 4: a bogey."
 
 expect [-3, 0, 2].map(to_par) == ["−3", "Even", "+2"]
 
-fn news_of(round: Round) -> Text { news(Scorecard(square_course(), round), square_course(), []) }
+fn news_of(round: Round) -> Text {
+  news(Scorecard(square_course(), round), square_course(), [], round.is_borrowed)
+}
 
 test "a finished round is compared with the designer's" {
   var round = designers_round(square_course())
+  expect news_of(round) == "All nine in 18 strokes, with borrowed swings."
+  round.is_borrowed = false
   expect news_of(round) == "All nine in 18 strokes! That matches the designer."
   round.plans[0] = [2, 3, 1, 1]
   expect news_of(round) == "All nine in 20 strokes! Can you get down to 18?"

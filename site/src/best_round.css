@@ -1,0 +1,4 @@
+/* Its height is fixed, so that nothing moves when what it says changes. */
+.best-round { display: flex; align-items: center; gap: 0.6rem; height: 1.9rem; margin-block: -0.3rem; white-space: nowrap }
+
+@media (width < 720px) { .best-round { order: -1 } }
