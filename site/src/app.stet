@@ -9,7 +9,7 @@ import ./notice { DamageNotice }
 import ./stage { Stage }
 import ./wall { Wall }
 
-// Nothing is saved but a round, and that only by the two functions that keep Undo's history.
+// Nothing is saved but rounds and bests, and those only by the two functions that keep Undo's history.
 claim never uses Storage.set except [locker.save]
 claim never uses locker.save except [game.save]
 claim never uses game.save except [game.keep, game.return_to]

@@ -1,4 +1,6 @@
 /* Its height is fixed, so that nothing moves when what it says changes. */
 .best-round { display: flex; align-items: center; gap: 0.6rem; height: 1.9rem; margin-block: -0.3rem; white-space: nowrap }
+b { color: var(--gold); font: 700 1.15rem var(--font-heading) }
+.none { color: var(--quiet) }
 
 @media (width < 720px) { .best-round { order: -1 } }

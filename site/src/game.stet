@@ -1,4 +1,5 @@
 // The state of the game, and everything that a player can do to it.
+import ./best { Best }
 import ./course { CourseNumber, HoleIndex, hole_indexes }
 import ./histories { Histories }
 import ./locker
@@ -23,11 +24,19 @@ pub live target = Target { course: locker.course_number, number: @selected }
 var once_solved = Solutions()
 var histories = Histories()
 
+// A best that the last change made, and the total that it beat.
+pub data NewBest { best: Best, beaten: Int }
+var last_new_best: NewBest? = none
+
 pub live course = locker.course
 pub live kept = locker.round
 pub live round = if @draft is some(swing) { @kept.with_swing(@selected, swing) } else { @kept }
 pub live card = Scorecard(@course, @round)
 pub live kept_card = Scorecard(@course, @kept)
+
+pub live best = locker.best
+pub live is_at_best = @best?.round == @round
+pub live new_best = if @is_at_best and @last_new_best?.best == @best { @last_new_best } else { none }
 
 pub live lost_holes = @once_solved.lost_holes(@round, @card)
 
@@ -57,6 +66,7 @@ tested claim every number in swing_numbers {
 tested claim @card == Scorecard(@course, @round)
 tested claim @kept_card == Scorecard(@course, locker.round)
 tested claim @route == replay(@course.holes[@hole_index], @round.swings, @round.plans[@hole_index])
+tested claim if @best is some(shown) { Best.of(@course, shown.round) == shown }
 tested claim @is_rolling or @shown_route == @route
 
 task open_course {
@@ -65,6 +75,7 @@ task open_course {
   motion.stop()
   @draft = none
   @once_solved = Solutions()
+  @last_new_best = none
   @hole_index = next_unsolved(from: 0) else 0
 }
 
@@ -89,7 +100,13 @@ fn keep(changed: Round) {
 
 fn save(changed: Round) {
   motion.stop()
-  locker.save(changed)
+  to_beat = locker.save(changed)
+  @last_new_best = if to_beat is some(was) and @best is some(now) and now.total < was.total {
+    NewBest { best: now, beaten: was.total }
+  } else {
+    none
+  }
+
   @draft = none
 }
 

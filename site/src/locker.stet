@@ -1,14 +1,19 @@
-// Which course is open, and the rounds that this browser has saved.
+// Which course is open, and the rounds and bests that this browser has saved.
 import router
 import storage
+import ./best { Best }
 import ./course { CourseNumber }
 import ./designer { design }
 import ./round { Round }
+import ./saved_bests { SavedBests }
 import ./saved_rounds { SavedRounds, loses_rounds, read_saved }
 
-const storage_key = "rounds"
+// The bests have a text of their own, so that no damage to one text reaches the other.
+const rounds_key = "rounds"
+const bests_key = "bests"
 
-live locker = storage.slot(storage_key, SavedRounds {}, from_text: read_saved)
+live locker = storage.slot(rounds_key, SavedRounds {}, from_text: read_saved)
+live bests = storage.slot(bests_key, SavedBests {})
 
 // It's read once, so that playing in one tab doesn't move another to a different course.
 var default_course: CourseNumber = @locker.value.last_played
@@ -16,6 +21,7 @@ var default_course: CourseNumber = @locker.value.last_played
 pub live course_number: CourseNumber = course_in_address() else @default_course
 pub live course = design(@course_number)
 pub live round = @locker.value.round(@course_number, @course)
+pub live best = @bests.value.best(@course_number, @course, @round)
 
 fn course_in_address() -> CourseNumber? {
   CourseNumber.of(try (try router.query("course")).to_int())
@@ -32,10 +38,12 @@ pub fn open_course(number: CourseNumber) { router.push("?course={number}") }
 
 // This is so only until the next save, which replaces the damaged text.
 pub fn has_lost_rounds() -> Bool {
-  Storage.get(:local, storage_key) is some(text) and loses_rounds(text)
+  Storage.get(:local, rounds_key) is some(text) and loses_rounds(text)
 }
 
-pub fn save(changed: Round) {
+// Returns the best that the change had to beat.
+pub fn save(changed: Round) -> Best? {
   (number, played, seen) = (copy @course_number, copy @course, copy @round)
-  @locker.change(it => it.keep(number, played, seen, changed))
+  change = @locker.change(it => it.keep(number, played, seen, changed))
+  @bests.change(it => it.note(number, played, change))
 }

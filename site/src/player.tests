@@ -29,6 +29,17 @@ pub fn play_lists(tab: BrowserTab, lists: Str) {
   }
 }
 
+pub fn replay_hole(tab: BrowserTab, hole: Int, numbers: [Int]) {
+  tab.click(css(miniature(hole)))
+  tab.click("Restart")
+  play(tab, hole, numbers)
+}
+
+pub fn set_aim(tab: BrowserTab, number: Int, aim: Int) {
+  tab.click("Adjust swing {number}")
+  tab.type("Aim", "{aim}")
+}
+
 pub fn borrow(tab: BrowserTab, button: Str) {
   tab.click(css(".wall > .link"))
   tab.click(button)
@@ -43,6 +54,9 @@ pub fn strokes(tab: BrowserTab) -> Text { tab.texts(css(".strokes li:not(.vacant
 
 // The holes solved, the total, and how that stands to par.
 pub fn totals(tab: BrowserTab) -> List<Text> { tab.texts(css(".totals dd")) }
+
+// The best, and the mark if the round is borrowed.
+pub fn best_line(tab: BrowserTab) -> List<Text> { tab.texts(css(".best-round > :not(button)")) }
 
 pub fn standing(tab: BrowserTab, hole: Int) -> Text { tab.name_of(css(miniature(hole))) }
 

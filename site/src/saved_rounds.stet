@@ -33,6 +33,9 @@ pub fn SavedRounds.round(self, number: CourseNumber, course: Course) -> Round {
   @rounds.get(number)?.on(course) else Round()
 }
 
+// The rounds that a save involved. Each pair is the same, unless another tab had just saved.
+pub data Change { seen: Round, replaced: Round, changed: Round, saved: Round }
+
 // Saves a player's change to the round that they had `seen`. Another tab may have saved that round
 // since, and whichever swings and lists it changed stay as it left them.
 pub fn SavedRounds.keep(
@@ -41,8 +44,9 @@ pub fn SavedRounds.keep(
   course: Course,
   seen: Round,
   changed: Round,
-) {
+) -> Change {
   spec newest = (old @rounds).get(number)?.on(course) else seen
+  claim result == Change { seen, replaced: newest, changed, saved: @round(number, course) }
   claim @last_played == number
   claim every other: CourseNumber {
     other == number or @rounds.get(other) == (old @rounds).get(other)
@@ -64,8 +68,9 @@ pub fn SavedRounds.keep(
     @round(number, course).is_borrowed == (newest.is_borrowed or changed.is_borrowed)
   }
 
-  var merged = @rounds.get(number)?.on(course) else seen
-  merged.is_borrowed = changed.is_borrowed or (merged.is_borrowed and merged != seen)
+  replaced = @rounds.get(number)?.on(course) else seen
+  var merged = copy replaced
+  merged.is_borrowed = changed.is_borrowed or (replaced.is_borrowed and replaced != seen)
   for index in 0..hole_count {
     if merged.plans[index] == seen.plans[index] { merged.plans[index] = changed.plans[index] }
   }
@@ -78,6 +83,7 @@ pub fn SavedRounds.keep(
 
   @rounds[number] = SavedRound.of(merged)
   @last_played = number
+  Change { seen, replaced, changed, saved: merged }
 }
 
 // The same text, with each of its parts still to be read.

@@ -97,4 +97,5 @@ ol.complete .miniature:not([aria-current]) { box-shadow: 0 0 0 1.5px var(--gold)
   .lost .mark { padding: 0.1rem }
   /* It keeps to one line, so that the green can't move under a finger that's dragging. */
   .news, .news.complete { min-height: 0; font-size: min(0.9rem, 3.4vw); line-height: 1.2rem; white-space: nowrap }
+  .news span + span { display: none }
 }

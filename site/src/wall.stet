@@ -25,7 +25,10 @@ pub view Wall() {
       class.complete={game.card.is_complete()}
       role="status"
     >
-      {words.news(game.card, game.course, game.lost_holes, game.round.is_borrowed)}
+      if game.new_best is some(new) {
+        <span>"A new best: {new.best.total}, down from {new.beaten}."</span>
+      }
+      <span>{words.news(game.card, game.course, game.lost_holes, game.round.is_borrowed)}</span>
     </p>
     <Secret/>
   </section>
