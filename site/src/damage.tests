@@ -1,11 +1,13 @@
 // What a player is told when the page opens on a damaged save.
 import test_tabs { BrowserTab, css, open_tab, wait }
 import ./fixtures { Smudge, smudged }
-import ./player { play, solve_three, strokes, totals }
+import ./player { best_line, play, play_lists, set_aim, solve_three, strokes, the_43, totals }
 
 with test_tabs
 
 const notice = "Some saved rounds couldn't be read, so those courses start afresh."
+const bests_notice = "Some saved bests couldn't be read, so they no longer count."
+const both_notice = "Some saved rounds and bests couldn't be read, so they no longer count."
 
 fn reload_with(tab: BrowserTab, text: Str) {
   tab.store(:local, "rounds", text)
@@ -87,6 +89,52 @@ test "the notice also shows just then if the damage leaves good JSON" {
   ])
   expect damaged != sound
   expect_told_of_any_loss(tab, damaged)
+}
+
+// The round has 6 of 9 solved, and the best is 43.
+fn open_with_a_best() -> BrowserTab {
+  tab = open_tab("/")
+  play_lists(tab, the_43)
+  set_aim(tab, 1, 31)
+  tab
+}
+
+fn notices(tab: BrowserTab) -> List<Text> { tab.texts(css(".notice p")) }
+
+test "a damaged round doesn't cost the best, nor a damaged best the round" {
+  set_time_limit(2m)
+  tab = open_with_a_best()
+  damage = each("[1,1,2,4]", "[1,1,2,x]")
+  (hits_round, hits_best) = each([(true, false), (false, true), (true, true)])
+  for (key, is_hit) in [("rounds", hits_round), ("bests", hits_best)] {
+    if is_hit {
+      tab.store(:local, key, (tab.stored(:local, key) else "").replace("[1,1,2,2]", damage))
+    }
+  }
+
+  expected: List<Text> = [
+    if not hits_best { notice } else if hits_round { both_notice } else { bests_notice },
+  ]
+  best = if hits_best { "No best yet" } else { "Best 43" }
+  tab.reload()
+  expect totals(tab)[0] == if hits_round { "0 of 9" } else { "6 of 9" }
+  expect best_line(tab) == [best] and notices(tab) == expected
+
+  // A move replaces the damaged text, and keeps what could be read.
+  set_aim(tab, 1, 32)
+  tab.reload()
+  expect best_line(tab) == [best] and notices(tab) == []
+}
+
+test "a damaged best costs no other course its best, and its text is kept" {
+  tab = open_with_a_best()
+  damaged = (tab.stored(:local, "bests") else "").replace("}]]}", `}],[2,{"plans":[[4]]}]]}`)
+  tab.store(:local, "bests", damaged)
+  tab.reload()
+  expect best_line(tab) == ["Best 43"] and notices(tab) == [bests_notice]
+  set_aim(tab, 1, 32)
+  tab.reload()
+  expect best_line(tab) == ["Best 43"] and tab.stored(:local, "bests.replaced") == damaged
 }
 
 test "the notice fits a phone and a laptop, and covers none of the game" {

@@ -1,14 +1,15 @@
 // Tells the player that the page opened on a damaged save.
 import icons { Icon }
 import ./locker
+import ./words
 
 pub view DamageNotice() {
-  var is_shown = locker.has_lost_rounds()
+  var notice = words.damage(locker.has_lost_rounds(), locker.has_lost_bests)
 
-  if @is_shown {
+  if @notice is some(notice) {
     <div class="notice alert warning">
-      <p role="alert">"Some saved rounds couldn't be read, so those courses start afresh."</p>
-      <button class="ghost small" on.click={@is_shown = false}>
+      <p role="alert">{notice}</p>
+      <button class="ghost small" on.click={@notice = none}>
         <Icon name={icons.x}/>"Dismiss"
       </button>
     </div>

@@ -1,6 +1,7 @@
 // The rounds that a browser has saved, and how they're changed and read back.
 import json { Json, RawJson }
 import ./course { Course, CourseNumber, hole_count }
+import ./entries { read_entries, read_entry }
 import ./round { Round }
 import ./route { Plan }
 import ./swing { SwingNumber, Swings, swing_numbers }
@@ -112,27 +113,19 @@ fn salvage(text: Str) -> SavedRounds? {
   // A course that has a sound round in the text never loses it, and no round is made up.
   claim if result is some(saved) and json.try_decode<Parts>(text) is some(parts) {
     (every part in parts.rounds {
-      if read_round(part) is some((number, _)) { saved.rounds.has(number) }
+      if read_entry<SavedRound>(part) is some((number, _)) { saved.rounds.has(number) }
     })
       and every number, round in saved.rounds {
-        any part in parts.rounds { read_round(part) == some((number, round)) }
+        any part in parts.rounds { read_entry<SavedRound>(part) == some((number, round)) }
       }
   }
 
   parts = try json.try_decode<Parts>(text)
-  var saved = SavedRounds {}
-  for part in parts.rounds {
-    if read_round(part) is some((number, round)) { saved.rounds[number] = round }
-  }
-
+  var saved = SavedRounds { rounds: read_entries<SavedRound>(parts.rounds) }
   if parts.last_played is some(part)
       and json.try_decode<CourseNumber>(part.text()) is some(number) {
     saved.last_played = number
   }
 
   saved
-}
-
-fn read_round(part: RawJson) -> (CourseNumber, SavedRound)? {
-  json.try_decode<(CourseNumber, SavedRound)>(part.text())
 }

@@ -82,6 +82,13 @@ pub fn at_stake(solved: Int) -> Text {
   "{count} solved. Undo gives your round back only until you reload or close this tab."
 }
 
+pub table damage(has_lost_rounds: Bool, has_lost_bests: Bool) -> Text? {
+  false | false => none
+  true  | false => "Some saved rounds couldn't be read, so those courses start afresh."
+  false | true  => "Some saved bests couldn't be read, so they no longer count."
+  true  | true  => "Some saved rounds and bests couldn't be read, so they no longer count."
+}
+
 pub fn reading(swing: Swing) -> Text { "{swing.aim}° · {swing.strength}" }
 
 pub fn usage(indexes: [Int]) -> Text {
