@@ -9,14 +9,16 @@ import ./notice { DamageNotice }
 import ./stage { Stage }
 import ./wall { Wall }
 
-// Nothing is saved but rounds and bests, and those only by the two functions that keep Undo's history.
+// Nothing is saved but rounds and bests, and those only by the two functions that keep Undo's
+// history.
 claim never uses Storage.set except [locker.save]
 claim never uses locker.save except [game.save]
 claim never uses game.save except [game.keep, game.return_to]
 
-// A round is started over only once the player has said yes, and nothing else gets a way round
-// that.
+// A round is started over, or replaced by the best, only once the player has said yes, and nothing
+// else gets a way round that.
 claim before game.start_over() { dialog.confirm returned true }
+claim before game.return_to_best() { dialog.confirm returned true }
 
 claim never uses game.keep except [
   game.play_swing,
@@ -25,6 +27,7 @@ claim never uses game.keep except [
   game.borrow_swing,
   game.show_designers_round,
   game.start_over,
+  game.return_to_best,
 ]
 
 view Page() {

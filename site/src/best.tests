@@ -1,18 +1,12 @@
 import test_tabs { BrowserTab, css, open_blank_tab, open_tab }
 import ./player {
-  best_line, borrow, miniature, play, play_lists, replay_hole, set_aim, set_swing, start_over,
+  best_line, borrow, open_with_the_43, play_lists, replay_hole, set_aim, set_swing, start_over,
   strokes, swings, the_43, totals,
 }
 
 with test_tabs
 
 const new_best = "A new best: 42, down from 43."
-
-fn open_with_the_43() -> BrowserTab {
-  tab = open_tab("/")
-  play_lists(tab, the_43)
-  tab
-}
 
 test "a finished round becomes the best, a lower one beats it, and Undo doesn't take it away" {
   tab = open_tab("/")

@@ -1,5 +1,8 @@
 // The line under the totals, which has the course's best and says whether the round is borrowed.
+import widgets/dialog
 import ./game
+import ./locker
+import ./words
 
 pub view BestRound() {
   <div class="best-round">
@@ -9,5 +12,35 @@ pub view BestRound() {
       <span class="none">"No best yet"</span>
     }
     if game.round.is_borrowed { <span class="badge warning">"Borrowed"</span> }
+    <BackToBest key={locker.course_number} number={locker.course_number}/>
   </div>
+}
+
+// Each course has its own, so leaving a course withdraws the question about it.
+view BackToBest(number: Int) {
+  var is_asking = false
+
+  task ask {
+    run while @is_asking
+    restart on game.card.solved, game.best?.total  // Another tab can change these meanwhile.
+
+    is_sure = game.best is some(best)
+      and await dialog.confirm(
+        "Go back to your best of {best.total} on course {number}?",
+        detail: "It replaces your present round. {words.at_stake(game.card.solved)}",
+        accept: "Bring it back",
+        decline: "Keep my round",
+        is_destructive: true,
+      )
+    @is_asking = false
+    if is_sure { game.return_to_best() }
+  }
+
+  <button
+    class="small"
+    disabled={game.best is none or game.is_at_best}
+    on.click={@is_asking = true}
+  >
+    "Back to my best"
+  </button>
 }

@@ -1,7 +1,7 @@
 // What a player is told when the page opens on a damaged save.
 import test_tabs { BrowserTab, css, open_tab, wait }
 import ./fixtures { Smudge, smudged }
-import ./player { best_line, play, play_lists, set_aim, solve_three, strokes, the_43, totals }
+import ./player { best_line, open_with_the_43, play, set_aim, solve_three, strokes, totals }
 
 with test_tabs
 
@@ -93,8 +93,7 @@ test "the notice also shows just then if the damage leaves good JSON" {
 
 // The round has 6 of 9 solved, and the best is 43.
 fn open_with_a_best() -> BrowserTab {
-  tab = open_tab("/")
-  play_lists(tab, the_43)
+  tab = open_with_the_43()
   set_aim(tab, 1, 31)
   tab
 }

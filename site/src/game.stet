@@ -188,6 +188,11 @@ pub fn start_over() {
   (@hole_index, @selected) = (0, 1)
 }
 
+pub fn return_to_best() {
+  keep(@best?.round else return)
+  replay_wall()
+}
+
 pub fn undo_change() {
   keep_draft()
   if @histories.undo(locker.course_number, @kept) is some(earlier) { return_to(earlier) }

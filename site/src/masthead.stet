@@ -57,11 +57,11 @@ view StartOver(number: Int) {
 
   task ask {
     run while @is_asking
-    restart on game.card.solved  // Another tab can change this while the question is open.
+    restart on game.card.solved, game.best?.total  // Another tab can change these meanwhile.
 
     is_sure = await dialog.confirm(
       "Start course {number} over?",
-      detail: words.at_stake(game.card.solved),
+      detail: words.at_stake(game.card.solved) + words.best_is_safe(game.best?.total),
       accept: "Start over",
       decline: "Keep my round",
       is_destructive: true,

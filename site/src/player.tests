@@ -1,5 +1,5 @@
 // What the page tests do and read, in a player's terms. They all play course 1.
-import test_tabs { BrowserTab, css, wait }
+import test_tabs { BrowserTab, css, open_blank_tab, wait }
 
 // Ways round the first three holes with the starting swings. Their pars are 2, 2, 3.
 pub const easy_plans: List<List<Int>> = [[1, 1, 2, 2], [3, 2, 2], [1, 1, 1, 1, 3]]
@@ -27,6 +27,22 @@ pub fn play_lists(tab: BrowserTab, lists: Str) {
     tab.click(css(miniature(index + 1)))
     for key in list.chars { tab.press("{key}") }
   }
+}
+
+// All but the last stroke come from a save, which is much quicker than playing them.
+pub fn open_with_the_43() -> BrowserTab {
+  tab = open_blank_tab()
+  tab.store(
+    :local,
+    "rounds",
+    `{"rounds":[[1,{"swings":{"first":{"aim":30,"strength":30},`
+      + `"second":{"aim":150,"strength":45},"third":{"aim":270,"strength":60}},`
+      + `"plans":[[1,1,2,2],[3,2,2],[1,1,1,1,3],[2,2,2,1,1,3],[1,2,1,2,1],[1,1,1,2,1],`
+      + `[1,3,1,1],[1,1,2,3,3],[3,2,3,1,3]],"is_borrowed":false}]]}`,
+  )
+  tab.visit("/")
+  tab.press("3")
+  tab
 }
 
 pub fn replay_hole(tab: BrowserTab, hole: Int, numbers: [Int]) {

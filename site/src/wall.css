@@ -66,6 +66,7 @@ li { margin: 0 }
 
 .news { display: grid; place-content: center; min-height: 3rem; color: var(--quiet); line-height: 1.35; text-align: center }
 .news.complete { color: var(--gold); font: 600 1.15rem/1.3 var(--font-heading) }
+.news span + span { color: var(--quiet); font: 0.85rem var(--font-sans) }
 .news.losses { color: var(--alarm); font-weight: 600 }
 
 ol.complete .miniature:not([aria-current]) { box-shadow: 0 0 0 1.5px var(--gold) }

@@ -76,10 +76,15 @@ pub fn news(card: Scorecard, course: Course, lost_holes: [Int], is_borrowed: Boo
   "All nine in {card.total} strokes! {challenge}"
 }
 
-// What a player should know before starting a course over.
+// What a player should know before their round is replaced.
 pub fn at_stake(solved: Int) -> Text {
   count = if solved == 0 { "No holes are" } else { solved.with_noun("hole is", "holes are") }
   "{count} solved. Undo gives your round back only until you reload or close this tab."
+}
+
+// This follows another sentence.
+pub fn best_is_safe(best: Int?) -> Text {
+  if best is some(total) { " Your best of {total} is kept." } else { "" }
 }
 
 pub table damage(has_lost_rounds: Bool, has_lost_bests: Bool) -> Text? {
