@@ -24,6 +24,9 @@ pub live course = design(@course_number)
 pub live round = @locker.value.round(@course_number, @course)
 pub live best = @bests.value.best(@course_number, @course, @round)
 
+pub live saved_rounds = @locker.value
+pub live saved_bests = @bests.value
+
 fn course_in_address() -> CourseNumber? {
   CourseNumber.of(try (try router.query("course")).to_int())
 }

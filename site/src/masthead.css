@@ -5,6 +5,7 @@ h1 em { color: var(--gold); font-weight: 400 }
 p { margin-left: 1rem; padding-top: 0.3rem; color: var(--quiet) }
 
 nav { margin-left: auto; display: flex; align-items: center; font-weight: 600; white-space: nowrap }
+.name { padding-inline: 0.25rem; color: inherit; font: inherit; text-decoration: underline dotted; text-underline-offset: 0.25em }
 
 @media (width < 1120px) { p { display: none } }
 @media (width < 720px) {

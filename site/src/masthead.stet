@@ -5,6 +5,7 @@ import ./course { last_course }
 import ./game
 import ./help { Help }
 import ./locker
+import ./my_courses { MyCourses }
 import ./round { Round }
 import ./words
 
@@ -34,6 +35,8 @@ pub view Masthead() {
 }
 
 view Courses(number: Int) {
+  var shows_list = false
+
   <nav aria-label="Courses">
     <Tool
       label="Previous course"
@@ -41,7 +44,9 @@ view Courses(number: Int) {
       disabled={number == 1}
       on.click={locker.open_course(number - 1)}
     />
-    <span>"Course {number}"</span>
+    <button class="ghost name" data-tip="My courses" aria-haspopup="dialog" on.click={@shows_list = true}>
+      "Course {number}"
+    </button>
     <Tool
       label="Next course"
       icon={icons.chevron_right}
@@ -49,6 +54,7 @@ view Courses(number: Int) {
       on.click={locker.open_course(number + 1)}
     />
   </nav>
+  if @shows_list { <MyCourses on.close={@shows_list = false}/> }
 }
 
 // Each course has its own, so leaving a course withdraws the question about it.

@@ -9,6 +9,7 @@ test "a button that has only an icon says what it does when it has the focus" {
   for key in ["1", "2", "ctrl+z"] { tab.press(key) }
   for label in [
     "Previous course",
+    "Course 2",
     "Next course",
     "Undo",
     "Redo",
@@ -17,7 +18,8 @@ test "a button that has only an icon says what it does when it has the focus" {
   ] {
     tab.press("tab")
     wait(1s)
-    expect tab.is_focused(role(:button, label)) and tab.texts(role(:tooltip)) == [label]
+    tip = if label == "Course 2" { "My courses" } else { label }
+    expect tab.is_focused(role(:button, label)) and tab.texts(role(:tooltip)) == [tip]
   }
 }
 

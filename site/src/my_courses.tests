@@ -1,0 +1,102 @@
+import test_tabs { BrowserTab, css, open_blank_tab, open_tab, wait }
+import ./keys
+import ./player { borrow, open_with_the_43, play, set_aim, start_over, strokes, totals }
+
+with test_tabs
+
+const nothing_played = "You haven't played yet."
+
+fn open_list(tab: BrowserTab) { tab.click(css("nav .name")) }
+
+fn rows(tab: BrowserTab) -> List<Text> {
+  wait(1s)
+  tab.texts(css("dialog tbody tr"))
+}
+
+test "the list has each course that's been played, by number, and a row opens its course" {
+  set_time_limit(2m)
+  tab = open_with_the_43()
+  set_aim(tab, 1, 31)
+  tab.visit("/?course=7")
+  borrow(tab, "Show the whole solution")
+  tab.visit("/?course=3")
+  tab.click("Previous course")
+  play(tab, 1, [1, 3, 1, 1])
+  open_list(tab)
+  expect rows(tab) == ["1 6 of 9 28 43 (+15)", "2 1 of 9 4 No best", "7 9 of 9 28 Borrowed No best"]
+  tab.click("Open course 7")
+  expect tab.address() == "/?course=7" and tab.count(css("dialog")) == 0
+  expect totals(tab) == ["9 of 9", "28", "Even"]
+}
+
+test "a changed swing is enough for a row, and a round that's been cleared isn't" {
+  tab = open_tab("/")
+  open_list(tab)
+  expect tab.is_visible(nothing_played)
+  tab.click("Close")
+  tab.press("right")
+  open_list(tab)
+  expect rows(tab) == ["1 0 of 9 0 No best"] and not tab.is_visible(nothing_played)
+  tab.click("Open course 1")
+  tab.press("left")
+  open_list(tab)
+  expect tab.is_visible(nothing_played)
+}
+
+test "a best is enough for a row, unless it doesn't finish the course" {
+  tab = open_with_the_43()
+  start_over(tab)
+  open_list(tab)
+  expect rows(tab) == ["1 0 of 9 0 43 (+15)"]
+  tab.store(:local, "bests", (tab.stored(:local, "bests") else "").replace("[1,1,2,2]", "[1,1,2]"))
+  expect rows(tab) == [] and tab.is_visible(nothing_played)
+}
+
+test "an old save's finished round is listed as the best" {
+  tab = open_with_the_43()
+  tab.store(:local, "bests", none)
+  tab.store(
+    :local,
+    "rounds",
+    (tab.stored(:local, "rounds") else "").replace(`,"is_borrowed":false`, ""),
+  )
+  open_list(tab)
+  expect rows(tab) == ["1 9 of 9 43 43 (+15)"]
+}
+
+test "the list follows what another tab plays" {
+  (tab, other) = (open_tab("/"), open_tab("/?course=2"))
+  play(other, 1, [1, 3, 1])
+  open_list(tab)
+  expect rows(tab) == ["2 0 of 9 0 No best"]
+  play(other, 1, [1])
+  expect rows(tab) == ["2 1 of 9 4 No best"]
+}
+
+test "none of the game's keys does anything while the list is open, and Escape closes it" {
+  set_time_limit(2m)
+  tab = open_tab("/")
+  play(tab, 4, [1, 2])
+  tab.click("Undo")
+  before = tab.screen()
+  for command in keys.commands {
+    open_list(tab)
+    tab.press(command.keys.replace("mod", "ctrl"))
+    tab.press("escape")
+    expect tab.screen() == before
+  }
+
+  tab.press("backspace")
+  expect strokes(tab) == ""
+}
+
+test "the keys still do nothing when the row that had the focus has gone" {
+  (tab, other) = (open_tab("/"), open_tab("/?course=2"))
+  other.press("1")
+  open_list(tab)
+  tab.focus("Open course 2")
+  other.press("backspace")
+  expect tab.is_visible(nothing_played)
+  for key in ["1", "escape"] { tab.press(key) }
+  expect tab.count(css("dialog")) == 0 and strokes(tab) == ""
+}
