@@ -4,7 +4,7 @@ import icons { Icon }
 import worker
 import extra/data_table { column }
 import widgets/dialog
-import ./course { CourseNumber, hole_count }
+import ./course { CourseNumber, hole_count, last_course }
 import ./designer { design }
 import ./locker
 import ./progress { Figures, Played, played_courses }
@@ -42,7 +42,7 @@ pub view MyCourses(on.close) {
   live columns = [
     column("number", "Course", sortable: false),
     column("solved", "Solved", has_data: false),
-    column("total", "Total", has_data: false),
+    column("total", "Total", cell_class: "wrap", has_data: false),
     column("best", "Best", has_data: false),
   ]
   live table = data_table.table(@rows, row => "{row.number}", @columns, is_paged: false)
@@ -52,12 +52,13 @@ pub view MyCourses(on.close) {
     on.close()
   }
 
-  <dialog.Dialog aria-label="My courses" on.close={on.close()}>
-    <div class="my-courses stack">
+  <dialog.Dialog class="my-courses" aria-label="My courses" on.close={on.close()}>
+    <div class="stack">
       <header class="row">
         <h2 tabindex="-1" autofocus>"My courses"</h2>
         <button class="ghost small end" on.click={on.close()}><Icon name={icons.x}/>"Close"</button>
       </header>
+      <NumberBox on.choose={open(value)}/>
       if @rows.is_empty() {
         <p>"You haven't played yet."</p>
       } else {
@@ -77,6 +78,33 @@ pub view MyCourses(on.close) {
   </dialog.Dialog>
 }
 
+view NumberBox(on.choose: CourseNumber) {
+  var typed = ""
+  var is_refused = false
+
+  <form
+    on.submit={
+      if read_number(@typed) is some(number) { on.choose(number) } else { @is_refused = true }
+    }
+  >
+    <label for="course-number">"Course number"</label>
+    <input
+      id="course-number"
+      inputmode="numeric"
+      autocomplete="off"
+      aria-invalid={@is_refused}
+      value={edit @typed}
+      on.input={@is_refused = false}
+    />
+    <button class="primary">"Open"</button>
+    if @is_refused {
+      <p role="alert">"Choose a course from 1 to {last_course}."</p>
+    }
+  </form>
+}
+
+fn read_number(typed: Str) -> CourseNumber? { CourseNumber.of(try typed.trim().parse_digits(10)) }
+
 // Each row that's drawn has one of these, which also fills in its figures.
 view Opener(number: CourseNumber, ...button) {
   live source = played(number)
@@ -85,7 +113,7 @@ view Opener(number: CourseNumber, ...button) {
     run while figures(number) is none
     restart on @source
 
-    await sleep(50ms)  // A row that's only scrolled past is gone by then.
+    await sleep(200ms)  // A row that's only scrolled past is gone by then.
     await work_out(number, copy @source)
   }
 

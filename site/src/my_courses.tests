@@ -1,6 +1,6 @@
-import test_tabs { BrowserTab, css, open_blank_tab, open_tab, wait }
+import test_tabs { BrowserTab, css, open_tab, wait }
 import ./keys
-import ./player { borrow, open_with_the_43, play, set_aim, start_over, strokes, totals }
+import ./player { borrow, open_with_the_43, play, set_aim, set_swing, start_over, strokes, totals }
 
 with test_tabs
 
@@ -99,4 +99,50 @@ test "the keys still do nothing when the row that had the focus has gone" {
   expect tab.is_visible(nothing_played)
   for key in ["1", "escape"] { tab.press(key) }
   expect tab.count(css("dialog")) == 0 and strokes(tab) == ""
+}
+
+test "the box opens a course from 1 to 999, and refuses anything else" {
+  set_time_limit(2m)
+  refusal = "Choose a course from 1 to 999."
+  tab = open_tab("/?course=2")
+  open_list(tab)
+  for typed in ["", "0", "1000", "2.5", "two", "-3", "1e2", "3 4", "99999999999999999999"] {
+    tab.type("Course number", typed)
+    expect not tab.is_visible(refusal)
+    tab.press_in("Course number", "enter")
+    expect tab.is_visible(refusal) and tab.address() == "/?course=2"
+  }
+
+  (typed, number) = each([("999", 999), (" 1 ", 1)])
+  tab.type("Course number", typed)
+  tab.click("Open")
+  expect tab.is_visible("Course {number}") and tab.count(css("dialog")) == 0
+  tab.back()
+  expect tab.is_visible("Course 2") and strokes(tab) == ""
+}
+
+test "with every course played, the list fits a phone, and fills in wherever it's scrolled to" {
+  set_time_limit(3m)
+  tab = open_with_the_43()
+  tab.resize(340, 640)
+  borrow(tab, "Borrow swing 1")
+  set_swing(tab, 1, 30, 30)
+  saved = tab.stored(:local, "rounds") else ""
+  round = saved[`{"rounds":[[1,`.size..saved.size - `]],"last_played":1}`.size]
+  entries = List.filled_by(999, index => "[{999 - index},{round}]")
+  tab.store(:local, "rounds", `{"rounds":[` + entries.join(",") + "]}")
+  open_list(tab)
+  expect rows(tab)[0] == "1 9 of 9 43 Borrowed 43 (+15)" and rows(tab).size < 60
+  expect not tab.overflows_horizontally(css("dialog, .courses"))
+  box = tab.bounding_box(css("dialog"))
+  expect box.y >= 0.0 and box.y + box.height <= 640.0
+
+  tab.scroll_by(css(".courses"), 0.0, 100_000.0)
+  expect rows(tab).last() is some(last) and last.starts_with("999 ") and last.ends_with("No best")
+
+  // The whole row opens its course, and not only its number.
+  tab.point_at(css("tr[aria-rowindex='1000']"), 240.0, 20.0)
+  tab.pointer_down()
+  tab.pointer_up()
+  expect tab.address() == "/?course=999"
 }
