@@ -142,3 +142,16 @@ test "the previews start from where the ball lies now" {
   play(tab, 1, [3])
   expect tab.attribute(css(".preview.swing-3"), "points") == "369.99,250 0,250 350,250"
 }
+
+test "the help tells of bests, borrowing and the list of courses, and fits a phone" {
+  tab = open_tab("/")
+  tab.resize(340, 640)
+  tab.click("How to play")
+  for topic in ["Back to my best", "borrowed", "My courses"] {
+    expect tab.has_text(css("dialog"), topic)
+  }
+
+  expect not tab.overflows_horizontally(css("dialog"))
+  tab.click("Tee off")
+  expect tab.count(css("dialog")) == 0
+}

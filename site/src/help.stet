@@ -21,8 +21,13 @@ pub view Help(on.close) {
           <b>"Change your mind. "</b>
           "Adjust a swing, and every hole is replayed with it. Only the holes that still drop count toward your total."
         </li>
+        <li>
+          <b>"Beat your best. "</b>
+          "Your lowest finished round on each course is kept, and “Back to my best” brings it back. A round with borrowed swings can't be your best."
+        </li>
       </ol>
       <p>"Every course can be finished in par, but never with the swings that you start with."</p>
+      <p>"Press the course's name at the top to see “My courses”, or to open one by its number."</p>
       <details class="wide-only">
         <summary>"Keyboard"</summary>
         <shortcuts.Sheet commands={keys.commands}/>
