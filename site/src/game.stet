@@ -36,7 +36,12 @@ pub live kept_card = Scorecard(@course, @kept)
 
 pub live best = locker.best
 pub live is_at_best = @best?.round == @round
-pub live new_best = if @is_at_best and @last_new_best?.best == @best { @last_new_best } else { none }
+
+pub live new_best = if @is_at_best and @last_new_best?.best == @best {
+  @last_new_best
+} else {
+  none
+}
 
 pub live lost_holes = @once_solved.lost_holes(@round, @card)
 

@@ -44,7 +44,12 @@ view Courses(number: Int) {
       disabled={number == 1}
       on.click={locker.open_course(number - 1)}
     />
-    <button class="ghost name" data-tip="My courses" aria-haspopup="dialog" on.click={@shows_list = true}>
+    <button
+      class="ghost name"
+      data-tip="My courses"
+      aria-haspopup="dialog"
+      on.click={@shows_list = true}
+    >
       "Course {number}"
     </button>
     <Tool

@@ -53,7 +53,12 @@ pub fn Played.figures(self, course: Course) -> Figures {
 }
 
 // A row says what its course would show if it were opened.
-pub proof fn rows_are_true(rounds: SavedRounds, bests: SavedBests, number: CourseNumber, course: Course) {
+pub proof fn rows_are_true(
+  rounds: SavedRounds,
+  bests: SavedBests,
+  number: CourseNumber,
+  course: Course,
+) {
   spec figures = Played.of(rounds, bests, number).figures(course)
   spec round = rounds.round(number, course)
   claim figures.solved == Scorecard(course, round).solved

@@ -6,9 +6,9 @@ import test_tabs { BrowserTab, css, open_blank_tab, open_tab, wait }
 import ./course { Course }
 import ./designer { design }
 import ./drawing { trail }
-import ./player { miniature, standing, strokes, swings, totals }
+import ./player { best_line, borrow, miniature, standing, strokes, swings, totals }
 import ./shot { Shot, hit }
-import ./swing { Swing, SwingNumber }
+import ./swing { Swing, SwingNumber, swing_numbers }
 
 with test_tabs
 
@@ -31,10 +31,14 @@ type Step =
   | turn_other_course_elsewhere(SwingNumber)
   | reload
   | switch_course
+  | borrow(SwingNumber)
+  | show_solution
+  | back_to_best
+  | replay(Near)
 
 type Steps = List<Step> where it.size <= 14
 
-data Card { swings: List<Swing>, lists: List<List<Int>> }
+data Card { swings: List<Swing>, lists: List<List<Int>>, is_borrowed: Bool = false }
 
 const blank = Card {
   swings: [
@@ -51,12 +55,33 @@ const begun = Card {
   lists: [[1, 1, 2, 2], [3, 2, 2], [1, 1, 1, 1, 3], [], [2, 1], [], [], [], []],
 }
 
+// On course 1 this comes to 43.
+const finished = Card {
+  ..blank,
+  lists: [
+    [1, 1, 2, 2],
+    [3, 2, 2],
+    [1, 1, 1, 1, 3],
+    [2, 2, 2, 1, 1, 3],
+    [1, 2, 1, 2, 1],
+    [1, 1, 1, 2, 1],
+    [1, 3, 1, 1],
+    [1, 1, 2, 3, 3],
+    [3, 2, 3, 1, 3, 3],
+  ],
+}
+
+// Replaying its first three holes with these makes a tie, the same round, and a better one.
+const other_lists: List<List<SwingNumber>> = [[2, 1, 1, 2], [3, 2, 2], [2, 2, 2, 3]]
+
 // `held` is a swing that's being changed, which is shown but isn't yet saved. Each course has its
-// own `past` and `future`.
+// own `past`, `future` and best. `beaten` is the total that the last change beat, with its round.
 data Model {
   courses: List<Course>,
   course: Int = 0,
-  saved: List<Card> = [begun, begun],
+  saved: List<Card>,
+  bests: List<Card?> = [none, none],
+  beaten: (Int, Card)? = none,
   held: (Int, Swing)? = none,
   is_arrow_down: Bool = false,
   past: List<List<Card>> = [[], []],
@@ -70,8 +95,10 @@ fn Model.shown(self) -> Card {
   card
 }
 
-fn Model.shots(self, card: Card, index: Int) -> List<Shot> {
-  hole = @courses[@course].holes[index]
+fn Model.shots(self, card: Card, index: Int) -> List<Shot> { @shots_on(@course, card, index) }
+
+fn Model.shots_on(self, course: Int, card: Card, index: Int) -> List<Shot> {
+  hole = @courses[course].holes[index]
   var shots = List<Shot>()
   for number in card.lists[index] {
     if shots.last()?.is_holed == true { break }
@@ -85,7 +112,32 @@ fn Model.is_solved(self, card: Card, index: Int) -> Bool {
   @shots(card, index).last()?.is_holed == true
 }
 
-fn Model.save(edit self, card: Card) { (@saved[@course], @held) = (card, none) }
+// A round has a total here only if all nine holes are solved.
+fn Model.total(self, course: Int, card: Card) -> Int? {
+  var total = 0
+  for index in 0..9 {
+    shots = @shots_on(course, card, index)
+    if shots.last()?.is_holed != true { return none }
+    total += shots.size
+  }
+
+  total
+}
+
+fn Model.best_total(self, course: Int) -> Int? { @total(course, try @bests[course]) }
+
+fn Model.store(edit self, course: Int, card: Card) {
+  @saved[course] = card
+  total = @total(course, card) else return
+  if not card.is_borrowed and total < (@best_total(course) else 1000) { @bests[course] = card }
+}
+
+fn Model.save(edit self, card: Card) {
+  was = @best_total(@course)
+  @store(copy @course, card)
+  @beaten = if was is some(total) and @best_total(@course) != total { (total, card) } else { none }
+  @held = none
+}
 
 fn Model.change_to(edit self, card: Card) {
   if card != @saved[@course] {
@@ -96,7 +148,9 @@ fn Model.change_to(edit self, card: Card) {
   @save(card)
 }
 
-fn Model.let_go(edit self) { @change_to(@shown()) }
+fn Model.let_go(edit self) {
+  if @held is not none { @change_to(@shown()) }
+}
 
 fn Model.note_solutions(edit self) {
   for index in 0..9 {
@@ -116,7 +170,7 @@ fn turned(take card: Card, number: Int, degrees: Int) -> Card {
 
 fn Model.hear_of(edit self, course: Int, card: Card) {
   if card != @saved[course] { (@past[course], @future[course]) = ([], []) }
-  @saved[course] = card
+  @store(course, card)
 }
 
 fn Model.turn_elsewhere(edit self, course: Int, number: Int) {
@@ -126,7 +180,20 @@ fn Model.turn_elsewhere(edit self, course: Int, number: Int) {
   other.close()
 }
 
-fn Model.open(edit self, course: Int) { (@course, @held, @solved_by) = (course, none, Map()) }
+fn Model.open(edit self, course: Int) {
+  (@course, @held, @beaten, @solved_by) = (course, none, none, Map())
+}
+
+fn Model.solution(self) -> Card {
+  course = @courses[@course]
+  Card {
+    swings: swing_numbers.map(number => course.designer_swings.get(number)),
+    lists: course.designer_plans.map(plan => plan.map(number => Int(number))),
+    is_borrowed: true,
+  }
+}
+
+fn Model.can_go_back(self) -> Bool { @bests[@course] is some(best) and best != @shown() }
 
 fn press(tab: BrowserTab, index: Int, key: Str) {
   tab.click(css(miniature(index + 1)))
@@ -219,6 +286,27 @@ fn Model.take_step(edit self, tab: BrowserTab, step: Step) {
       tab.click(if @course == 0 { "Next course" } else { "Previous course" })
       @open(1 - @course)
     }
+    :borrow(number) => if @shown().swings[number - 1] != @solution().swings[number - 1] {
+      borrow(tab, "Borrow swing {number}")
+      @let_go()
+      @note_solutions()
+      var card = Card { ..@shown(), is_borrowed: true }
+      card.swings[number - 1] = @solution().swings[number - 1]
+      @change_to(card)
+    }
+    :show_solution => {
+      borrow(tab, "Show the whole solution")
+      @change_to(@solution())
+    }
+    :back_to_best => if @can_go_back() and copy @bests[@course] is some(best) {
+      tab.click("Back to my best")
+      tab.click("Bring it back")
+      @change_to(best)
+    }
+    :replay(index) => {
+      while not @shown().lists[index].is_empty() { @take_step(tab, :take_back(index)) }
+      for number in other_lists[index] { @take_step(tab, :play(index, number)) }
+    }
   }
 }
 
@@ -227,12 +315,13 @@ fn Model.saved_rounds(self) -> Text {
   for index, card in @saved {
     rounds.push(
       json.fill(
-        `[?,{"swings":{"first":?,"second":?,"third":?},"plans":?,"is_borrowed":false}]`,
+        `[?,{"swings":{"first":?,"second":?,"third":?},"plans":?,"is_borrowed":?}]`,
         index + 1,
         card.swings[0],
         card.swings[1],
         card.swings[2],
         card.lists,
+        card.is_borrowed,
       )
     )
   }
@@ -249,7 +338,20 @@ fn Model.expect_picture(self, tab: BrowserTab, picture: Str, index: Int) {
   }
 }
 
+fn Model.expect_best(self, tab: BrowserTab) {
+  best = @best_total(@course)
+  var line: List<Text> = [if best is some(total) { "Best {total}" } else { "No best yet" }]
+  if @shown().is_borrowed { line.push("Borrowed") }
+  expect best_line(tab) == line and tab.is_enabled("Back to my best") == @can_go_back()
+  if @beaten is some((was, card)) and card == @shown() and card == @bests[@course] {
+    expect tab.is_visible("A new best: {best else 0}, down from {was}.")
+  } else {
+    expect not tab.has_text(css(".news"), "new best")
+  }
+}
+
 fn Model.expect_shown(self, tab: BrowserTab) {
+  @expect_best(tab)
   card = @shown()
   var solved = 0, total = 0, over = 0
   for index in 0..9 {
@@ -282,8 +384,9 @@ fn Model.expect_shown(self, tab: BrowserTab) {
   expect (tab.stored(:local, "rounds") else "").starts_with(@saved_rounds())
 }
 
-fn run_session(steps: [Step]) {
-  var model = Model { courses: [design(1), design(2)] }
+fn run_session(steps: [Step], first: Card = begun) {
+  var model = Model { courses: [design(1), design(2)], saved: [first, begun] }
+  model.store(0, first)
   tab = open_blank_tab()
   tab.store(:local, "rounds", model.saved_rounds() + `"last_played":1}`)
   tab.visit("/")
@@ -318,6 +421,9 @@ test "the page agrees with the model when something else happens in the middle o
     :turn_other_course_elsewhere(2),
     :reload,
     :switch_course,
+    :borrow(1),
+    :borrow(2),
+    :show_solution,
   )
   run_session([:take_back(1), :hold_arrow(2), interruption, :let_go, :undo, :undo, :redo])
 }
@@ -337,4 +443,37 @@ test "the page agrees with the model when something happens while a course is le
     :undo,
     :undo,
   ])
+}
+
+// These are the steps that most often finish a round, or bring a finished one back.
+const best_steps: List<Step> = [
+  :replay(0),
+  :replay(2),
+  :take_back(2),
+  :turn(1),
+  :turn_back(1),
+  :hold_arrow(1),
+  :let_go,
+  :turn_elsewhere(1),
+  :undo,
+  :redo,
+  :start_over,
+  :borrow(1),
+  :show_solution,
+  :back_to_best,
+  :reload,
+  :switch_course,
+]
+
+type Pick = Int where 0 <= it < best_steps.size
+type Picks = List<Pick> where it.size <= 6
+
+test "the page agrees with the model in sessions that begin with a finished round" (picks: Picks) {
+  set_time_limit(2m)
+  run_session(picks.map(pick => best_steps[pick]), first: finished)
+}
+
+test "the page agrees with the model when something happens just after a new best" {
+  set_time_limit(2m)
+  run_session([:replay(2), each(best_steps), :back_to_best, :undo, :undo], first: finished)
 }
