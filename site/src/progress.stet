@@ -29,6 +29,12 @@ pub fn played_courses(rounds: SavedRounds, bests: SavedBests) -> List<CourseNumb
 
   var numbers = List<CourseNumber>()
   for number in 1..=last_course {
+    invariant every other: CourseNumber {
+      numbers.has(other)
+        == (other < number
+          and (Played.of(rounds, bests, other).is_begun() or bests.bests.has(other)))
+    }
+
     if Played.of(rounds, bests, number).is_begun() or bests.bests.has(number) {
       numbers.push(number)
     }
@@ -59,10 +65,12 @@ pub proof fn rows_are_true(
   number: CourseNumber,
   course: Course,
 ) {
-  spec figures = Played.of(rounds, bests, number).figures(course)
   spec round = rounds.round(number, course)
-  claim figures.solved == Scorecard(course, round).solved
-  claim figures.total == Scorecard(course, round).total
-  claim figures.is_borrowed == round.is_borrowed
-  claim figures.best == bests.best(number, course, round)?.total
+  claim if Played.of(rounds, bests, number).figures(course) returns figures {
+    figures.solved == Scorecard(course, round).solved
+      and figures.total == Scorecard(course, round).total
+      and figures.is_borrowed == round.is_borrowed
+      and figures.best == bests.best(number, course, round)?.total
+      and figures.par == course.total_par()
+  }
 }

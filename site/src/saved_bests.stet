@@ -73,12 +73,15 @@ pub proof fn saving_is_safe(
   seen: Round,
   changed: Round,
 ) {
-  spec after = best_after(rounds, bests, number, course, seen, changed)
-  claim is_no_worse(after, bests.best(number, course, rounds.round(number, course)))
-  claim is_no_worse(after, bests.best(number, course, seen))
-
   // A finished round counts even if another tab's save keeps it from being saved whole.
-  claim is_no_worse(after, Best.of(course, changed))
+  claim if best_after(rounds, bests, number, course, seen, changed) returns after {
+    is_no_worse(after, bests.best(number, course, rounds.round(number, course)))
+      and is_no_worse(after, bests.best(number, course, seen))
+      and is_no_worse(after, Best.of(course, changed))
+  }
+
+  prove Round().strokes_on(course, 0) is none
+  prove Best.of(course, Round()) is none
 }
 
 // This is only for the claims above. It takes the steps that the locker does.
