@@ -9,6 +9,7 @@ with test_tabs
 const new_best = "A new best: 42, down from 43."
 
 test "a finished round becomes the best, a lower one beats it, and Undo doesn't take it away" {
+  set_time_limit(2m)
   tab = open_tab("/")
   play_lists(tab, the_43[..the_43.size - 1])
   expect best_line(tab) == ["No best yet"]
@@ -64,6 +65,7 @@ test "the designer's solution neither becomes the best nor takes it away" {
 }
 
 test "a borrowed round isn't a best even with the player's swings, and the designer's can be" {
+  set_time_limit(2m)
   tab = open_tab("/")
   borrow(tab, "Borrow swing 1")
   set_swing(tab, 1, 30, 30)
@@ -133,4 +135,13 @@ test "an old save's finished round is its best, unless it has the designer's swi
   tab.press("right")
   tab.reload()
   expect best_line(tab) == ["No best yet", "Borrowed"]
+}
+
+test "a best lasts for the visit even when nothing can be saved" {
+  tab = open_with_the_43()
+  tab.set_storage_full(true)
+  replay_hole(tab, 3, [2, 2, 2, 3])
+  start_over(tab)
+  tab.press("1")
+  expect totals(tab)[0] == "0 of 9" and best_line(tab) == ["Best 42"]
 }

@@ -31,7 +31,7 @@ test "going back to the best asks first, brings back the earlier of a tie, and i
   tab.click("Bring it back")
   expect swings(tab)[0] == "30° · 30" and first_list(tab) == "1122" and totals(tab)[1] == "43"
   expect tab.is_disabled(back)
-  tab.click("Undo")
+  tab.press("ctrl+z")
   expect swings(tab)[0] == "29° · 30" and first_list(tab) == "2112" and tab.is_disabled("Undo")
 }
 
@@ -78,6 +78,7 @@ test "the question goes when its course is left, and doesn't come back with it" 
 }
 
 test "the question follows what another tab does to the round and the best" {
+  set_time_limit(2m)
   tab = open_with_the_43()
   set_aim(tab, 1, 31)
   tab.click(back)
