@@ -7,6 +7,7 @@ import ./locker
 import ./masthead { Masthead }
 import ./notice { DamageNotice }
 import ./stage { Stage }
+import ./starting_over
 import ./wall { Wall }
 
 // Nothing is saved but rounds and bests, and those only by the two functions that keep Undo's
@@ -17,7 +18,7 @@ claim never uses game.save except [game.keep, game.return_to]
 
 // A round is started over, or replaced by the best, only once the player has said yes, and nothing
 // else gets a way round that.
-claim before game.start_over() { dialog.confirm returned true }
+claim before game.start_over() { starting_over.Question.wait_for_answer returned :start_over }
 claim before game.return_to_best() { dialog.confirm returned true }
 
 claim never uses game.keep except [

@@ -1,13 +1,12 @@
 // The bar along the top of the page.
 import icons { Icon }
-import widgets/dialog
 import ./course { last_course }
 import ./game
 import ./help { Help }
 import ./locker
 import ./my_courses { MyCourses }
 import ./round { Round }
-import ./words
+import ./starting_over { Question }
 
 pub view Masthead() {
   var shows_help = false
@@ -66,20 +65,8 @@ view Courses(number: Int) {
 view StartOver(number: Int) {
   var is_asking = false
 
-  task ask {
-    run while @is_asking
-    restart on game.card.solved, game.best?.total  // Another tab can change these meanwhile.
-
-    is_sure = await dialog.confirm(
-      "Start course {number} over?",
-      detail: words.at_stake(game.card.solved) + words.best_is_safe(game.best?.total),
-      accept: "Start over",
-      decline: "Keep my round",
-      is_destructive: true,
-    )
-    @is_asking = false
-    if is_sure { game.start_over() }
-  }
+  // If another tab changes what the question says, it's asked afresh.
+  live stakes = (game.card.solved, game.best?.total)
 
   <Tool
     label="Start this course over"
@@ -87,6 +74,9 @@ view StartOver(number: Int) {
     disabled={game.round == Round()}
     on.click={@is_asking = true}
   />
+  if @is_asking {
+    <Question key={@stakes} number={number} on.close={@is_asking = false}/>
+  }
 }
 
 view Tool(label: Str, icon: icons.Drawing, ...button) {

@@ -36,6 +36,7 @@ test "the question says what would be lost, and the round is kept unless the pla
   }
 
   expect question(tab) == [] and round_shown(tab) == before
+  expect tab.is_focused("Start this course over")
   tab.reload()
   expect round_shown(tab) == before
 }
@@ -113,6 +114,26 @@ test "the question goes when its course is left, and doesn't come back with it" 
   expect totals(tab)[0] == "0 of 9"
   tab.back()
   expect totals(tab)[0] == "3 of 9"
+}
+
+test "the browser's Back declines the question even if the course stays the same" {
+  tab = open_tab("/?course=1")
+  tab.visit("/?course=1#again")
+  play(tab, 1, [1, 1, 2, 2])
+  tab.click("Start this course over")
+  tab.back()
+  expect question(tab) == [] and totals(tab)[0] == "1 of 9"
+}
+
+test "a question that's asked again starts with the focus on keeping the round" {
+  tab = open_tab("/")
+  play(tab, 4, [1])
+  tab.click("Start this course over")
+  tab.focus("Start over")
+  play(open_tab("/"), 1, [1, 1, 2, 2])
+  expect tab.is_focused("Keep my round")
+  tab.press("enter")
+  expect tab.is_focused("Start this course over") and totals(tab)[0] == "1 of 9"
 }
 
 test "the question counts a hole that another tab solves, and Undo gives that back too" {

@@ -1,0 +1,46 @@
+// The question that's asked before a course is started over.
+import widgets/dialog
+import ./game
+import ./words
+
+pub type Answer = keep_round | start_over
+
+pub view Question(number: Int, on.close) {
+  var answer: Answer? = none
+
+  // The buttons only give an answer, so that app.stet can claim what each answer allows.
+  fn wait_for_answer() -> Answer {
+    await until @answer is not none
+    @answer else panic("the wait ends only with an answer")
+  }
+
+  task carry_out {
+    match await wait_for_answer() {
+      :keep_round => {}
+      :start_over => game.start_over()
+    }
+
+    await on.close()
+  }
+
+  task decline_on_back_or_forward {
+    await Window.wait_for(["popstate"])
+    @answer = :keep_round
+  }
+
+  <dialog.AlertDialog
+    class="confirm"
+    aria-labelledby="start-over-title"
+    aria-describedby="start-over-detail"
+    on.close={@answer = :keep_round}
+  >
+    <h2 id="start-over-title">"Start course {number} over?"</h2>
+    <p id="start-over-detail">
+      {words.at_stake(game.card.solved) + words.best_is_safe(game.best?.total)}
+    </p>
+    <div class="confirm-buttons">
+      <button autofocus on.click={@answer = :keep_round}>"Keep my round"</button>
+      <button class="danger" on.click={@answer = :start_over}>"Start over"</button>
+    </div>
+  </dialog.AlertDialog>
+}
