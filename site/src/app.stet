@@ -28,6 +28,7 @@ claim never uses game.keep except [
   game.borrow_swing,
   game.show_designers_round,
   game.start_over,
+  game.clear_holes,
   game.return_to_best,
 ]
 

@@ -101,11 +101,12 @@ test "the question follows what another tab does to the round and the best" {
 }
 
 test "the question about starting over says that the best is kept" {
+  offer = "“Clear the holes only” keeps your three swings."
   tab = open_with_the_43()
   tab.click("Start this course over")
-  expect question(tab)[1] == "9 holes are solved. {undo_warning} Your best of 43 is kept."
+  expect question(tab)[1] == "9 holes are solved. {undo_warning} Your best of 43 is kept. {offer}"
   replay_hole(open_tab("/"), 3, [2, 2, 2, 3])
-  expect question(tab)[1] == "9 holes are solved. {undo_warning} Your best of 42 is kept."
+  expect question(tab)[1] == "9 holes are solved. {undo_warning} Your best of 42 is kept. {offer}"
 }
 
 test "the best, the mark and the news fit a phone, and never move the green" {

@@ -193,6 +193,13 @@ pub fn start_over() {
   (@hole_index, @selected) = (0, 1)
 }
 
+// A swing that's still held is kept first, so that Undo gives back the round that was showing.
+pub fn clear_holes() {
+  keep_draft()
+  keep(@kept.with_holes_cleared())
+  @hole_index = 0
+}
+
 pub fn return_to_best() {
   keep(@best?.round else return)
   replay_wall()

@@ -66,7 +66,7 @@ view StartOver(number: Int) {
   var is_asking = false
 
   // If another tab changes what the question says, it's asked afresh.
-  live stakes = (game.card.solved, game.best?.total)
+  live stakes = (game.card.solved, game.best?.total, game.round.has_strokes())
 
   <Tool
     label="Start this course over"

@@ -1,6 +1,8 @@
 import test_tabs { BrowserTab, css, open_tab, wait }
 import ./keys
-import ./player { borrow, open_with_the_43, play, set_aim, set_swing, start_over, strokes, totals }
+import ./player {
+  borrow, clear_holes, open_with_the_43, play, set_aim, set_swing, start_over, strokes, totals,
+}
 
 with test_tabs
 
@@ -41,6 +43,21 @@ test "a changed swing is enough for a row, and a round that's been cleared isn't
   tab.press("left")
   open_list(tab)
   expect tab.is_visible(nothing_played)
+}
+
+test "a course whose holes have been cleared has a row only if a swing was changed" {
+  set_time_limit(2m)
+  tab = open_tab("/")
+  play(tab, 1, [1, 1, 2, 2])
+  clear_holes(tab)
+  open_list(tab)
+  expect tab.is_visible(nothing_played)
+  tab.click("Close")
+  set_aim(tab, 1, 31)
+  play(tab, 1, [1, 1, 2, 2])
+  clear_holes(tab)
+  open_list(tab)
+  expect rows(tab) == ["1 0 of 9 0 No best"]
 }
 
 test "a best is enough for a row, unless it doesn't finish the course" {

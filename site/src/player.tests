@@ -66,6 +66,11 @@ pub fn start_over(tab: BrowserTab) {
   tab.click("Start over")
 }
 
+pub fn clear_holes(tab: BrowserTab) {
+  tab.click("Start this course over")
+  tab.click("Clear the holes only")
+}
+
 pub fn strokes(tab: BrowserTab) -> Text { tab.texts(css(".strokes li:not(.vacant)")).join(" ") }
 
 // The holes solved, the total, and how that stands to par.

@@ -88,6 +88,11 @@ pub fn Round.rewind(edit self, index: HoleIndex, kept: Size) {
   @plans[index].truncate(kept)
 }
 
+pub fn Round.has_strokes(self) -> Bool { @plans.any(plan => not plan.is_empty()) }
+
+// The swings stay, so a round that was borrowed still is.
+pub fn Round.with_holes_cleared(self) -> Round { Round { ..self, plans: Round().plans } }
+
 pub fn designers_round(course: Course) -> Round {
   claim every index in 0..hole_count { result.strokes_on(course, index) == course.par(index) }
   claim result.is_borrowed

@@ -3,7 +3,7 @@ import widgets/dialog
 import ./game
 import ./words
 
-pub type Answer = keep_round | start_over
+pub type Answer = keep_round | clear_holes | start_over
 
 pub view Question(number: Int, on.close) {
   var answer: Answer? = none
@@ -17,6 +17,7 @@ pub view Question(number: Int, on.close) {
   task carry_out {
     match await wait_for_answer() {
       :keep_round => {}
+      :clear_holes => game.clear_holes()
       :start_over => game.start_over()
     }
 
@@ -37,9 +38,13 @@ pub view Question(number: Int, on.close) {
     <h2 id="start-over-title">"Start course {number} over?"</h2>
     <p id="start-over-detail">
       {words.at_stake(game.card.solved) + words.best_is_safe(game.best?.total)}
+      if game.round.has_strokes() { " “Clear the holes only” keeps your three swings." }
     </p>
     <div class="confirm-buttons">
       <button autofocus on.click={@answer = :keep_round}>"Keep my round"</button>
+      if game.round.has_strokes() {
+        <button on.click={@answer = :clear_holes}>"Clear the holes only"</button>
+      }
       <button class="danger" on.click={@answer = :start_over}>"Start over"</button>
     </div>
   </dialog.AlertDialog>

@@ -11,6 +11,7 @@ fn round_shown(tab: BrowserTab) -> List<Text> {
 fn question(tab: BrowserTab) -> List<Text> { tab.texts(css("dialog h2, dialog p")) }
 
 const undo_warning = "Undo gives your round back only until you reload or close this tab."
+const offer = "“Clear the holes only” keeps your three swings."
 
 test "one tap and a reload don't lose a round" {
   tab = open_tab("/")
@@ -26,7 +27,7 @@ test "the question says what would be lost, and the round is kept unless the pla
   solve_three(tab)
   before = round_shown(tab)
   tab.click("Start this course over")
-  expect question(tab) == ["Start course 1 over?", "3 holes are solved. {undo_warning}"]
+  expect question(tab) == ["Start course 1 over?", "3 holes are solved. {undo_warning} {offer}"]
   expect tab.is_focused("Keep my round")
   tab.press("1")
   match each(1, 2, 3) {
@@ -103,7 +104,7 @@ test "the question goes when its course is left, and doesn't come back with it" 
   tab.click("Next course")
   play(tab, 1, [1, 3, 1, 1])
   tab.click("Start this course over")
-  expect question(tab) == ["Start course 2 over?", "1 hole is solved. {undo_warning}"]
+  expect question(tab) == ["Start course 2 over?", "1 hole is solved. {undo_warning} {offer}"]
   tab.back()
   expect question(tab) == [] and totals(tab)[0] == "3 of 9"
   tab.forward()
@@ -140,10 +141,10 @@ test "the question counts a hole that another tab solves, and Undo gives that ba
   (tab, other) = (open_tab("/"), open_tab("/"))
   play(tab, 4, [1])
   tab.click("Start this course over")
-  expect question(tab) == ["Start course 1 over?", "No holes are solved. {undo_warning}"]
+  expect question(tab) == ["Start course 1 over?", "No holes are solved. {undo_warning} {offer}"]
   play(other, 1, [1, 1, 2, 2])
   play(open_tab("/?course=2"), 1, [1, 3, 1, 1])
-  expect question(tab) == ["Start course 1 over?", "1 hole is solved. {undo_warning}"]
+  expect question(tab) == ["Start course 1 over?", "1 hole is solved. {undo_warning} {offer}"]
   expect tab.is_focused("Keep my round")
   tab.click("Start over")
   expect totals(other)[0] == "0 of 9" and totals(open_tab("/?course=2"))[0] == "1 of 9"
