@@ -143,11 +143,11 @@ test "the previews start from where the ball lies now" {
   expect tab.attribute(css(".preview.swing-3"), "points") == "369.99,250 0,250 350,250"
 }
 
-test "the help tells of bests, borrowing and the list of courses, and fits a phone" {
+test "the help tells of bests, borrowing, clearing and the list of courses, and fits a phone" {
   tab = open_tab("/")
   tab.resize(340, 640)
   tab.click("How to play")
-  for topic in ["Back to my best", "borrowed", "My courses"] {
+  for topic in ["Back to my best", "borrowed", "Clear the holes only", "My courses"] {
     expect tab.has_text(css("dialog"), topic)
   }
 

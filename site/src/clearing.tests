@@ -137,3 +137,19 @@ test "clearing doesn't put back a swing that another tab has changed at the same
   tab.reload()
   expect lists(tab) == "" and swings(tab) == turned
 }
+
+test "the three buttons fit a phone, one under another" {
+  set_time_limit(2m)
+  tab = open_with_the_43()
+  tab.click(ask)
+  for (width, height) in [(320, 568), (390, 750)] {
+    tab.resize(width, height)
+    expect not tab.overflows_horizontally(css("html, dialog, dialog button"))
+    boxes = tab.bounding_boxes(css("dialog button"))
+    expect boxes.size == 3 and boxes[0].y >= 0.0 and boxes[2].y + boxes[2].height <= F64(height)
+    for index in 1..3 {
+      (above, box) = (boxes[index - 1], boxes[index])
+      expect box.y > above.y + above.height and (box.x, box.width) == (above.x, above.width)
+    }
+  }
+}

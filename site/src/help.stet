@@ -19,7 +19,7 @@ pub view Help(on.close) {
         </li>
         <li>
           <b>"Change your mind. "</b>
-          "Adjust a swing, and every hole is replayed with it. Only the holes that still drop count toward your total."
+          "Adjust a swing, and every hole is replayed with it. Only the holes that still drop count toward your total. To play them all afresh with the same swings, press the eraser at the top, and then “Clear the holes only”."
         </li>
         <li>
           <b>"Beat your best. "</b>
