@@ -1,7 +1,7 @@
 import test_tabs { BrowserTab, css, open_blank_tab, open_tab }
 import ./player {
-  best_line, borrow, open_with_the_43, play_lists, replay_hole, set_aim, set_swing, start_over,
-  strokes, swings, the_43, totals,
+  best_line, borrow, clear_holes, open_with_the_43, play_lists, replay_hole, set_aim, set_swing,
+  start_over, strokes, swings, the_43, totals,
 }
 
 with test_tabs
@@ -22,6 +22,22 @@ test "a finished round becomes the best, a lower one beats it, and Undo doesn't 
   expect strokes(tab) == "1 1 1 1 3" and not tab.is_visible(new_best)
   tab.reload()
   expect totals(tab)[1] == "43" and best_line(tab) == ["Best 42"]
+}
+
+// Neither round is left finished, so each best can only have come from the save.
+test "each course keeps a best of its own" {
+  set_time_limit(2m)
+  tab = open_tab("/")
+  play_lists(tab, the_43)
+  set_aim(tab, 1, 31)
+  tab.click("Next course")
+  play_lists(tab, "1311 21121 23112 3211 11223 321113 12123 11311 23233")
+  expect totals(tab)[..2] == ["9 of 9", "44"]
+  clear_holes(tab)
+  tab.reload()
+  expect tab.is_visible("Course 2") and totals(tab)[0] == "0 of 9" and best_line(tab) == ["Best 44"]
+  tab.click("Previous course")
+  expect totals(tab)[..2] == ["6 of 9", "28"] and best_line(tab) == ["Best 43"]
 }
 
 test "a new best is announced only until the round is changed or left" {
@@ -137,11 +153,13 @@ test "an old save's finished round is its best, unless it has the designer's swi
   expect best_line(tab) == ["No best yet", "Borrowed"]
 }
 
-test "a best lasts for the visit even when nothing can be saved" {
+test "a new best lasts for the visit, and no longer, when nothing can be saved" {
   tab = open_with_the_43()
   tab.set_storage_full(true)
   replay_hole(tab, 3, [2, 2, 2, 3])
   start_over(tab)
   tab.press("1")
   expect totals(tab)[0] == "0 of 9" and best_line(tab) == ["Best 42"]
+  tab.reload()
+  expect best_line(tab) == ["Best 43"]
 }
