@@ -36,6 +36,9 @@ fn is_void(number: CourseNumber) -> Bool {
 data Row { number: CourseNumber }
 Row is fields.Fields
 
+// The pixels left above the present course's row, for the heading that stays in view and one row.
+const headroom = 74.0
+
 pub view MyCourses(on.close) {
   live numbers = played_courses(locker.saved_rounds, locker.saved_bests)
   live rows = @numbers.filter(number => not is_void(number)).map(number => Row { number })
@@ -46,6 +49,13 @@ pub view MyCourses(on.close) {
     column("best", "Best", has_data: false),
   ]
   live table = data_table.table(@rows, row => "{row.number}", @columns, is_paged: false)
+
+  task show_present_course {
+    number = locker.course_number
+    if not @rows.has(Row { number }) { return }
+    Window.scroll_into_view("played-courses")  // On a phone that's on its side, the dialog scrolls.
+    Window.scroll_to_row("played-courses", "{number}", -headroom)
+  }
 
   fn open(number: CourseNumber) {
     if number != locker.course_number { locker.open_course(number) }
@@ -62,7 +72,13 @@ pub view MyCourses(on.close) {
       if @rows.is_empty() {
         <p>"You haven't played yet."</p>
       } else {
-        <data_table.Table table={@table} label="Courses played" cards={false} class="courses">
+        <data_table.Table
+          id="played-courses"
+          table={@table}
+          label="Courses played"
+          cards={false}
+          class="courses"
+        >
           view cell(row, field) {
             if field == "number" {
               <Opener number={row.number} on.click={open(row.number)}/>

@@ -1,4 +1,4 @@
-import test_tabs { BrowserTab, css, open_tab, wait }
+import test_tabs { BrowserTab, css, open_blank_tab, open_tab, wait }
 import ./keys
 import ./player {
   borrow, clear_holes, open_with_the_43, play, set_aim, set_swing, start_over, strokes, totals,
@@ -138,16 +138,64 @@ test "the box opens a course from 1 to 999, and refuses anything else" {
   expect tab.is_visible("Course 2") and strokes(tab) == ""
 }
 
+// Saves course 1's round as the round of each of these courses.
+fn copy_round_to(tab: BrowserTab, numbers: [Int]) {
+  saved = tab.stored(:local, "rounds") else ""
+  round = saved[`{"rounds":[[1,`.size..saved.size - `]],"last_played":1}`.size]
+  entries = numbers.map(number => "[{number},{round}]")
+  tab.store(:local, "rounds", `{"rounds":[` + entries.join(",") + "]}")
+}
+
+// The whole row has to be under the table's heading, and within both the list and the dialog.
+fn is_in_view(tab: BrowserTab, number: Int) -> Bool {
+  target = css("tr:has([aria-label='Open course {number}'])")
+  if tab.count(target) == 0 { return false }
+  (row, heading) = (tab.bounding_box(target), tab.bounding_box(css("dialog th:first-child")))
+  row.y >= heading.y + heading.height
+    and tab.bounding_boxes(css("dialog, .courses"))
+      .all(box => box.y <= row.y and row.y + row.height <= box.y + box.height)
+}
+
+test "the list opens with the present course's row in view, or else at its first" {
+  set_time_limit(3m)
+  tab = open_tab("/")
+  tab.press("1")
+  copy_round_to(tab, List.filled_by(40, index => index + 1))
+  (width, height) = each([(1280, 800), (340, 640)])
+  tab.resize(width, height)
+  tab.visit("/?course=35")
+  open_list(tab)
+  expect is_in_view(tab, 35) and not is_in_view(tab, 1)
+  expect rows(tab).has("35 0 of 9 0 No best") and is_in_view(tab, 35)
+  tab.type("Course number", "41")
+  tab.click("Open")
+  open_list(tab)
+  expect is_in_view(tab, 1) and not is_in_view(tab, 35)
+}
+
+test "the list finds the present course among gaps, and leaves the scrolling to the player after" {
+  set_time_limit(3m)
+  tab = open_blank_tab()
+  tab.add_touch_screen()
+  tab.visit("/")
+  tab.press("1")
+  copy_round_to(tab, List.filled_by(500, index => index * 2 + 1))
+  tab.resize(640, 340)
+  number = each(701, 999)
+  tab.visit("/?course={number}")
+  open_list(tab)
+  expect is_in_view(tab, number)
+  tab.scroll_by(css(".courses"), 0.0, -100_000.0)
+  expect rows(tab)[0] == "1 0 of 9 0 No best" and is_in_view(tab, 1)
+}
+
 test "with every course played, the list fits a phone, and fills in wherever it's scrolled to" {
   set_time_limit(3m)
   tab = open_with_the_43()
   tab.resize(340, 640)
   borrow(tab, "Borrow swing 1")
   set_swing(tab, 1, 30, 30)
-  saved = tab.stored(:local, "rounds") else ""
-  round = saved[`{"rounds":[[1,`.size..saved.size - `]],"last_played":1}`.size]
-  entries = List.filled_by(999, index => "[{999 - index},{round}]")
-  tab.store(:local, "rounds", `{"rounds":[` + entries.join(",") + "]}")
+  copy_round_to(tab, List.filled_by(999, index => 999 - index))
   open_list(tab)
   expect rows(tab)[0] == "1 9 of 9 43 Borrowed 43 (+15)" and rows(tab).size < 60
   expect not tab.overflows_horizontally(css("dialog, .courses"))
