@@ -25,6 +25,7 @@ type Step =
   | undo
   | redo
   | start_over
+  | clear_holes
   | think_better
   | take_back_elsewhere(Near)
   | turn_elsewhere(SwingNumber)
@@ -193,6 +194,8 @@ fn Model.solution(self) -> Card {
   }
 }
 
+fn Model.can_clear(self) -> Bool { @shown().lists != blank.lists }
+
 fn Model.can_go_back(self) -> Bool { @bests[@course] is some(best) and best != @shown() }
 
 fn press(tab: BrowserTab, index: Int, key: Str) {
@@ -210,6 +213,7 @@ fn Model.ask_to_start_over(self, tab: BrowserTab) {
   tab.click("Start this course over")
   for key in ["1", "backspace", "ctrl+z"] { tab.press(key) }
   expect tab.texts(css("dialog h2")) == ["Start course {@course + 1} over?"]
+  expect tab.is_visible("Clear the holes only") == @can_clear()
   expect (tab.stored(:local, "rounds") else "").starts_with(@saved_rounds())
 }
 
@@ -264,6 +268,14 @@ fn Model.take_step(edit self, tab: BrowserTab, step: Step) {
       @ask_to_start_over(tab)
       tab.click("Start over")
       @change_to(blank)
+    }
+    :clear_holes => if @can_clear() {
+      @ask_to_start_over(tab)
+      tab.click("Clear the holes only")
+      expect tab.attribute(css(miniature(1)), "aria-current") == "true"
+      @let_go()
+      @note_solutions()
+      @change_to(Card { ..@shown(), lists: blank.lists })
     }
     :think_better => if @shown() != blank {
       @ask_to_start_over(tab)
@@ -414,6 +426,7 @@ test "the page agrees with the model when something else happens in the middle o
     :undo,
     :redo,
     :start_over,
+    :clear_holes,
     :think_better,
     :take_back_elsewhere(0),
     :turn_elsewhere(2),
@@ -458,6 +471,7 @@ const best_steps: List<Step> = [
   :undo,
   :redo,
   :start_over,
+  :clear_holes,
   :borrow(1),
   :show_solution,
   :back_to_best,
