@@ -16,9 +16,10 @@ claim never uses Storage.set except [locker.save]
 claim never uses locker.save except [game.save]
 claim never uses game.save except [game.keep, game.return_to]
 
-// A round is started over, or replaced by the best, only once the player has said yes, and nothing
-// else gets a way round that.
+// A round is started over, cleared or replaced by the best only once the player has said so, and
+// nothing else gets a way round that.
 claim before game.start_over() { starting_over.Question.wait_for_answer returned :start_over }
+claim before game.clear_holes() { starting_over.Question.wait_for_answer returned :clear_holes }
 claim before game.return_to_best() { dialog.confirm returned true }
 
 claim never uses game.keep except [

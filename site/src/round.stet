@@ -88,10 +88,19 @@ pub fn Round.rewind(edit self, index: HoleIndex, kept: Size) {
   @plans[index].truncate(kept)
 }
 
-pub fn Round.has_strokes(self) -> Bool { @plans.any(plan => not plan.is_empty()) }
+pub fn Round.has_strokes(self) -> Bool {
+  claim result == any index: HoleIndex { @plans[index].size > 0 }
+
+  @plans.any(plan => not plan.is_empty())
+}
 
 // The swings stay, so a round that was borrowed still is.
-pub fn Round.with_holes_cleared(self) -> Round { Round { ..self, plans: Round().plans } }
+pub fn Round.with_holes_cleared(self) -> Round {
+  claim result.swings == @swings and result.is_borrowed == @is_borrowed
+  claim every index: HoleIndex { result.plans[index].is_empty() }
+
+  Round { ..self, plans: Round().plans }
+}
 
 pub fn designers_round(course: Course) -> Round {
   claim every index in 0..hole_count { result.strokes_on(course, index) == course.par(index) }

@@ -87,6 +87,32 @@ pub fn SavedRounds.keep(
   Change { seen, replaced, changed, saved: merged }
 }
 
+// Clearing the holes changes no saved swing and takes away no mark of borrowing, even if another
+// tab has saved the round since it was `seen`.
+pub proof fn clearing_is_safe(
+  rounds: SavedRounds,
+  number: CourseNumber,
+  course: Course,
+  seen: Round,
+) {
+  spec newest = rounds.rounds.get(number)?.on(course) else seen
+  claim if saved_by_clearing(rounds, number, course, seen) returns after {
+    (every swing: SwingNumber { after.swings.get(swing) == newest.swings.get(swing) })
+      and (after.is_borrowed or not newest.is_borrowed)
+  }
+}
+
+// This is only for the claim above. It takes the steps that the game does.
+fn saved_by_clearing(
+  take rounds: SavedRounds,
+  number: CourseNumber,
+  course: Course,
+  seen: Round,
+) -> Round {
+  _ = rounds.keep(number, course, seen, seen.with_holes_cleared())
+  rounds.round(number, course)
+}
+
 // The same text, with each of its parts still to be read.
 data Parts { rounds: List<RawJson>, last_played: RawJson? = none }
 Parts is Json
