@@ -59,3 +59,60 @@ README.md allows each of these, or leaves it open. I saw each one, worst first.
      1 is 30°. Clearing the holes keeps a held swing first, but starting over doesn't.
    - Clear the holes just after a save that this tab hasn't heard of. The other tab's new list
      stays, this tab's lists go, and Undo is disabled.
+
+## 2027-01-09, a second look, of 8619950
+
+The code is as it was, and the bug above is still there. I played the released site in headless
+Chromium, with touch emulated, and found one more bug. These all worked:
+
+- Playing by keyboard alone, Tab through "My courses", and 1,000 steps of Undo and Redo.
+- Drags from the ball and on the dial, against the angle and length dragged, and scrolling a phone
+  from a slider.
+- The five dialogs on a small phone, upright and on its side.
+- Storage that's blocked, a worker that doesn't load, a save from before there were bests, and
+  coming back to the page with the browser's Back after another tab has played.
+- Opening each of the 999 courses. No two are the same, and the slowest took 0.2 s.
+
+### Bug: on a large screen the green shrinks to a thumbnail, and two play buttons are hidden
+
+Open course 1 with nothing saved, in a page of 3840 × 2020. That's a maximized window on a 4K
+monitor at 100% scaling.
+
+- **Right:** a green that's large enough to play on, with its three play buttons. README.md says to
+  shape a swing "by dragging from the ball" and to play it "with its button, its marker on the
+  green", and there's more room here than on any laptop.
+- **Seen:** the green is 72 pixels wide, a fifth as wide as a miniature's, and its markers are 4.
+  The advice runs over the green and under "Play swing 1". "Play swing 2" and "Play swing 3" are
+  wholly hidden behind hole 1's miniature. On hole 3, a click where either lies opens hole 1, and
+  plays nothing. The keys work. More than half of the window's width is empty.
+
+It gets worse as the window grows. These are widths in pixels:
+
+| Page | The green | A miniature's green |
+|-|-|-|
+| 1280 × 800 | 520 | 110 |
+| 1920 × 950 | 670 | 150 |
+| 2560 × 1300 | 457 | 238 |
+| 3072 × 1600 (4K at 125%) | 302 | 289 |
+| 3840 × 2020 | 72 | 366 |
+| 5120 × 2750 | 0 | 494 |
+
+This gives 72:
+
+    tab = open_tab("/"); tab.resize(3840, 2020); tab.bounding_box(css(".playing-green")).width
+
+The browser's default font size can squeeze it on an ordinary screen too. At 24px and 1280 × 800 the
+green is 245 wide, and the wall covers the end of "Play swing 3". At 32px there's no green at all.
+At 9px and 1920 × 950 it's 113 wide.
+
+### For the owner to decide
+
+Neither SPEC.md nor README.md settles these. I saw each one, worst first.
+
+1. **In a high-contrast theme the sliders can't be seen.** With forced colors, light or dark, Aim
+   and Strength show no track or thumb until one has the focus. The play buttons are bare words.
+2. **With a large default font, the page is wider than a phone.** At 24px and 390 × 844 it's 472
+   wide.
+3. **One swing's marker can cover another's.** On course 1's hole 4, with the starting swings, 3
+   covers half of 2, and a click on the middle of 2 plays swing 3. On course 100's hole 3, only a
+   sliver of 1 shows behind 2. The marker on top is the one that's played.
