@@ -1,9 +1,15 @@
 .playing-green { position: relative; user-select: none }
-svg { display: block; width: 100%; overflow: visible }
+
+/* A shape would take presses even where a mask hides it, far outside the picture. */
+svg { display: block; width: 100%; overflow: visible; pointer-events: none }
 .action { position: absolute; inset: 0; will-change: transform }
 
 .played { opacity: 0.55; transition: opacity 0.3s }
 .played.solved { opacity: 1 }
+
+/* The grip of a ball that's by the picture's edge is cut off there. */
+.reach { position: absolute; inset: 0; overflow: clip; pointer-events: none }
+.reach :global(.grip) { pointer-events: auto }
 
 .ring { width: 62%; aspect-ratio: 1; border: 2px solid var(--swing); border-radius: 50%; transition: width 0.15s }
 :global(.grip):hover .ring { width: 85%; background: #fff2 }

@@ -28,15 +28,17 @@ pub view PlayingGreen() {
       if @grabbed_at is some(from) { <Arrow from={from}/> }
     </svg>
     if not (game.route.is_holed or game.is_rolling) or @grabbed_at is not none {
-      <Grip
-        number={game.selected}
-        at={percentages(@grabbed_at else game.route.ball)}
-        scale={roll_per_strength * 100.0 / picture_size}
-        is_origin={true}
-        on.grab={@grabbed_at = game.route.ball}
-      >
-        <span class="ring"></span>
-      </Grip>
+      <div class="reach">
+        <Grip
+          number={game.selected}
+          at={percentages(@grabbed_at else game.route.ball)}
+          scale={roll_per_strength * 100.0 / picture_size}
+          is_origin={true}
+          on.grab={@grabbed_at = game.route.ball}
+        >
+          <span class="ring"></span>
+        </Grip>
+      </div>
     }
   </div>
 }

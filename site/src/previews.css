@@ -6,10 +6,9 @@
   stroke-linecap: round;
   stroke-linejoin: round;
   filter: drop-shadow(0 1px 1.5px #000a);
-  pointer-events: none;
 }
 
-.landing, .halo { cursor: pointer }
+.landing, .halo { cursor: pointer; pointer-events: auto }
 .pin { stroke: var(--ink); stroke-width: 3; pointer-events: none }
 .marker { fill: var(--swing); stroke: var(--ink); stroke-width: 3 }
 .landing text { fill: var(--ink); font-size: 31px; font-weight: 700; text-anchor: middle }

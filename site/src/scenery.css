@@ -15,7 +15,6 @@ path { stroke-linejoin: round }
 .shrub circle { fill: #1a402d }
 .shrub circle:last-child { fill: #215038 }
 
-.flag { pointer-events: none }
 .pole { stroke: #f8f4e6; stroke-width: 5; stroke-linecap: round }
 .pennant { fill: #f8f4e6; transition: fill 0.3s }
 .solved .pennant { fill: var(--gold) }
@@ -30,6 +29,6 @@ path { stroke-linejoin: round }
 
 .lie { fill: var(--swing) }
 
-.ball { fill: white; pointer-events: none }
+.ball { fill: white }
 .ball circle { scale: var(--ball-scale, 1) }
 .ball-shadow { fill: #0005 }

@@ -32,7 +32,7 @@ li { margin: 0 }
 
 .picture { position: relative; opacity: 0.55; transition: opacity 0.2s }
 .solved .picture, .lost .picture, [aria-current] .picture { opacity: 1 }
-.picture svg { display: block; width: 100%; height: auto; overflow: visible }
+.picture svg { display: block; width: 100%; height: auto; overflow: visible; pointer-events: none }
 .action { position: absolute; inset: 0; will-change: transform }
 
 .footing { display: flex; justify-content: center; gap: 2px; height: 1rem }
