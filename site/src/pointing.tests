@@ -118,6 +118,19 @@ test "on a phone, all of Hint gives a hint, and a hole can be played by tapping"
   expect totals(tab)[..2] == ["1 of 9", "4"]
 }
 
+test "on a large screen, the green is large and each play button plays its swing" {
+  set_time_limit(2m)
+  (width, height) = each((2560, 1300), (3440, 1300), (3840, 2020), (5120, 2750))
+  tab = open_tab("/")
+  tab.set_reduced_motion(true)
+  tab.click(css(miniature(3)))
+  tab.resize(width, height)
+  green = tab.bounding_box(css(".playing-green")).width
+  expect green >= 670.0 and green >= 3.0 * tab.bounding_box(css("{miniature(1)} .picture")).width
+  for number in 1..=3 { click_middle(tab, "Play swing {number}") }
+  expect is_open(tab, 3) and strokes(tab) == "1 2 3"
+}
+
 test "a marker that's beside another plays its own swing" {
   tab = open_tab("/")
   set_swing(tab, 1, 150, 42)
