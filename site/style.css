@@ -42,15 +42,23 @@ dialog h2 { font-size: 1.5rem }
   font-weight: 700;
 }
 
-.game { max-width: 100rem; margin: auto; padding: 0 1.5rem 1rem; color: var(--chalk); background: none }
+/* The green and the wall are as large as the window's height allows, and the page widens to hold
+   them. The bag, the gaps and the padding come to 23.5rem. */
+.game {
+  --least-green: 384px;
+  --green-width: max(var(--least-green), 100dvh - 17.5rem);
+  --wall-width: clamp(19rem, 75dvh - 13rem, 30vw);
+  max-width: max(100rem, var(--green-width) + var(--wall-width) + 23.5rem);
+  margin: auto;
+  padding: 0 1.5rem 1rem;
+  color: var(--chalk);
+  background: none;
+}
 h2 { font-family: var(--font-heading); letter-spacing: 0 }
 
-/* The green and the wall are as large as the window's height allows. */
 main {
   display: grid;
-  grid-template:
-    "bag stage wall"
-    / 17rem minmax(0, max(24rem, 100dvh - 17.5rem)) clamp(19rem, 75dvh - 13rem, 30vw);
+  grid-template: "bag stage wall" / 17rem minmax(0, var(--green-width)) var(--wall-width);
   justify-content: center;
   gap: 1rem 1.75rem;
 }
@@ -58,8 +66,15 @@ main {
 .stage { grid-area: stage }
 .wall { grid-area: wall }
 
-@media (width < 1120px) {
-  main { grid-template: "stage wall" "bag bag" / minmax(0, max(24rem, 100dvh - 17.5rem)) minmax(19rem, 38vw) }
+@media (width >= 1920px) and (height >= 950px) { .game { --least-green: 670px } }
+
+/* The bag moves under the green on a tablet, or if a large font leaves no room for it at the side. */
+@media (width < 1120px), (width < 64rem) {
+  main {
+    grid-template:
+      "stage wall" "bag bag"
+      / minmax(0, var(--green-width)) minmax(19rem, min(38vw, var(--green-width) + 3rem));
+  }
 }
 
 @media (width < 720px) {

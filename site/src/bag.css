@@ -27,8 +27,8 @@ input::-webkit-slider-thumb { appearance: none; width: 18px; height: 18px; margi
 input::-moz-range-thumb { width: 18px; height: 18px; border: 0; border-radius: 50%; background: var(--swing) }
 .reading { font-variant-numeric: tabular-nums; font-weight: 600; text-align: right }
 
-/* On a tablet, the controls lie in a row under the green and the wall. */
-@media (720px <= width < 1120px) {
+/* On a tablet, or with a large font, the controls lie in a row under the green and the wall. */
+@media (720px <= width < 1120px), (720px <= width < 64rem) {
   .bag {
     grid-template: "choices dial map" auto "usage dial map" auto "sliders dial map" 1fr / 1fr 13rem 1fr;
     column-gap: 1.5rem;
