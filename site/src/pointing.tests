@@ -1,6 +1,8 @@
 // A click goes to what the player sees under the pointer.
 import test_tabs { BoundingBox, BrowserTab, css, open_blank_tab, open_tab }
-import ./player { let_ball_stop, miniature, open_with_the_43, set_aim, set_swing, strokes, totals }
+import ./player {
+  let_ball_stop, miniature, open_with_the_43, play, set_aim, set_swing, standing, strokes, totals,
+}
 
 with test_tabs
 
@@ -136,6 +138,51 @@ test "a marker that's beside another plays its own swing" {
   set_swing(tab, 1, 150, 42)
   click_at(tab, middle(tab.bounding_box(css(".landing.swing-1 text"))))
   expect strokes(tab) == "1"
+}
+
+fn marker(number: Int) -> Text { css(".landing.swing-{number} g > .marker") }
+
+fn markers_are_apart(tab: BrowserTab) -> Bool {
+  [(1, 2), (1, 3), (2, 3)].all(((first, second)) => {
+    (one, other) = (tab.bounding_box(marker(first)), tab.bounding_box(marker(second)))
+    (middle(one).0 - middle(other).0).hypot(middle(one).1 - middle(other).1) > one.width
+  })
+}
+
+test "two swings that end side by side each have a marker that shows whole" {
+  set_time_limit(2m)
+  tab = open_tab("/")
+  tab.click(css(miniature(4)))
+  expect markers_are_apart(tab)
+  click_middle(tab, marker(2))
+  expect strokes(tab) == "2"
+
+  set_swing(tab, 1, 51, 29)
+  set_swing(tab, 2, 145, 72)
+  set_swing(tab, 3, 284, 46)
+  tab.click(css(miniature(2)))
+  expect markers_are_apart(tab)
+  for number in [1, 2] {
+    click_middle(tab, marker(number))
+    let_ball_stop()
+  }
+
+  expect standing(tab, 2) == "Hole 2, par 2, solved in 2"
+}
+
+test "two swings that would both sink the ball each have a marker that leads to the cup" {
+  set_time_limit(2m)
+  tab = open_tab("/")
+  set_swing(tab, 3, 150, 45)
+  play(tab, 1, [1, 1, 2])
+  expect markers_are_apart(tab)
+  cup = tab.attribute(css(".stage .cup"), "transform")
+  for number in [2, 3] {
+    expect tab.attribute(css(".landing.swing-{number}"), "transform") == cup
+    click_middle(tab, marker(number))
+    expect strokes(tab) == "1 1 2 {number}" and standing(tab, 1) == "Hole 1, par 2, solved in 4"
+    tab.click("Take back")
+  }
 }
 
 test "the marker of a short putt can be clicked" {
