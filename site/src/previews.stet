@@ -2,7 +2,7 @@
 import ./drawing { drawn, moved_to, trail }
 import ./game
 import ./green { Point }
-import ./markers { marker_place }
+import ./markers { marker_places }
 import ./shot { Shot, hit }
 import ./swing { SwingNumber, swing_numbers }
 
@@ -12,11 +12,15 @@ pub view Previews() {
     number => (number, hit(game.hole, game.route.ball, game.round.swings.get(number)))
   )
 
+  live places = marker_places(game.route.ball, @shots.map(((_, shot)) => spot_of(shot)))
+
   for (number, shot) in @shots key number {
     <polyline class="preview swing-{number}" points={trail(shot)}/>
-    <Halo number={number} shot={shot}/>
+    <Halo number={number} shot={shot} place={@places[number - 1]}/>
   }
-  for (number, shot) in @shots key number { <Landing number={number} shot={shot}/> }
+  for (number, shot) in @shots key number {
+    <Landing number={number} shot={shot} place={@places[number - 1]}/>
+  }
 }
 
 fn spot_of(shot: Shot) -> Point {
@@ -24,21 +28,16 @@ fn spot_of(shot: Shot) -> Point {
 }
 
 // Room round a marker for a click that just misses it, which beckons if the ball would drop.
-view Halo(number: SwingNumber, shot: Shot) {
-  <g
-    transform={moved_to(marker_place(game.route.ball, spot_of(shot), number))}
-    role="presentation"
-    on.click={game.play_swing(number)}
-  >
+view Halo(number: SwingNumber, shot: Shot, place: Point) {
+  <g transform={moved_to(place)} role="presentation" on.click={game.play_swing(number)}>
     <circle class="halo swing-{number}" class.drops={shot.is_holed} r="48"/>
   </g>
 }
 
 // The number of a swing, on the spot where it would leave the ball or on a pin that leads there.
-view Landing(number: SwingNumber, shot: Shot) {
+view Landing(number: SwingNumber, shot: Shot, place: Point) {
   live spot = spot_of(shot)
-  live place = marker_place(game.route.ball, @spot, number)
-  live label = Point { x: @place.x - @spot.x, y: @place.y - @spot.y }
+  live label = place.minus(@spot)
 
   <g
     class="landing swing-{number}"
