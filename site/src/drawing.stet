@@ -2,7 +2,7 @@
 import ./green { Corner, Green, Point, tile_size, tiles_across }
 import ./shot { Shot }
 
-const margin = 45.0
+pub const margin = 45.0
 pub const picture_size = 100.0 * F64(tiles_across) + 2.0 * margin
 pub const view_box = "{-margin} {-margin} {picture_size} {picture_size}"
 

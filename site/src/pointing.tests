@@ -185,6 +185,19 @@ test "two swings that would both sink the ball each have a marker that leads to 
   }
 }
 
+// These two land 60 apart, which leaves a gap of 10 between their markers.
+test "a click that just misses a marker goes to the nearest" {
+  tab = open_tab("/")
+  tab.set_reduced_motion(true)
+  set_swing(tab, 1, 150, 40)
+  (one, other) = (middle(tab.bounding_box(marker(1))), middle(tab.bounding_box(marker(2))))
+  for (share, number) in [(0.46, 1), (0.54, 2)] {
+    click_at(tab, (one.0 + (other.0 - one.0) * share, one.1 + (other.1 - one.1) * share))
+    expect strokes(tab) == "{number}"
+    tab.press("backspace")
+  }
+}
+
 test "the marker of a short putt can be clicked" {
   tab = open_tab("/")
   set_swing(tab, 2, 315, 5)
@@ -222,7 +235,7 @@ fn open_crowded(aim: Int, strength: Int) -> BrowserTab {
   tab
 }
 
-test "any part of a marker that shows plays its swing" {
+test "all of each marker shows, and plays its swing" {
   set_time_limit(2m)
   tab = open_crowded(each(130, 250, 330), each(5, 20))
 
@@ -230,7 +243,7 @@ test "any part of a marker that shows plays its swing" {
   discs = tab.bounding_boxes(css(".landing .marker"))
   for number in 1..=3 {
     points = points_showing(discs, 2 * number - 1)
-    expect not points.is_empty()
+    expect points.size == 5
     for point in points {
       click_at(tab, point)
       expect strokes(tab) == "{number}"

@@ -1,5 +1,5 @@
 // Where each swing would send the ball from where it lies.
-import ./drawing { drawn, moved_to, trail }
+import ./drawing { drawn, margin, moved_to, trail }
 import ./game
 import ./green { Point }
 import ./markers { marker_places }
@@ -12,11 +12,13 @@ pub view Previews() {
     number => (number, hit(game.hole, game.route.ball, game.round.swings.get(number)))
   )
 
-  live places = marker_places(game.route.ball, @shots.map(((_, shot)) => spot_of(shot)))
+  live places =
+    marker_places(game.route.ball, game.hole.cup, @shots.map(((_, shot)) => spot_of(shot)))
 
   for (number, shot) in @shots key number {
     <polyline class="preview swing-{number}" points={trail(shot)}/>
-    <Halo number={number} shot={shot} place={@places[number - 1]}/>
+    <Halo number={number} shot={shot} places={@places}/>
+    <Pin number={number} from={spot_of(shot)} to={@places[number - 1]}/>
   }
   for (number, shot) in @shots key number {
     <Landing number={number} shot={shot} place={@places[number - 1]}/>
@@ -27,11 +29,29 @@ fn spot_of(shot: Shot) -> Point {
   if shot.is_holed { game.hole.cup } else { shot.end }
 }
 
-// Room round a marker for a click that just misses it, which beckons if the ball would drop.
-view Halo(number: SwingNumber, shot: Shot, place: Point) {
+// Room round a marker for a click that just misses it, which beckons if the ball would drop. It
+// stops halfway to the next marker, and at the picture's edge.
+view Halo(number: SwingNumber, shot: Shot, places: [Point]) {
+  place = places[number - 1]
+  gaps = places.map(other => drawn(other.x - place.x).hypot(drawn(other.y - place.y)))
+
   <g transform={moved_to(place)} role="presentation" on.click={game.play_swing(number)}>
-    <circle class="halo swing-{number}" class.drops={shot.is_holed} r="48"/>
+    <circle
+      class="halo swing-{number}"
+      class.drops={shot.is_holed}
+      r={min(gaps.sorted()[1] / 2.0, margin)}
+    />
   </g>
+}
+
+view Pin(number: SwingNumber, from: Point, to: Point) {
+  <line
+    class="pin swing-{number}"
+    x1={drawn(from.x)}
+    y1={drawn(from.y)}
+    x2={drawn(to.x)}
+    y2={drawn(to.y)}
+  />
 }
 
 // The number of a swing, on the spot where it would leave the ball or on a pin that leads there.
@@ -45,7 +65,6 @@ view Landing(number: SwingNumber, shot: Shot, place: Point) {
     role="presentation"
     on.click={game.play_swing(number)}
   >
-    <line class="pin" x2={drawn(@label.x)} y2={drawn(@label.y)}/>
     <circle class="marker" r="9"/>
     <g transform={moved_to(@label)}>
       <circle class="marker" r="25"/>
