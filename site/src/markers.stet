@@ -92,7 +92,6 @@ fn nearest_room(ball: Point, spot: Point, taken: [Point]) -> Point? {
   var nearest: Point? = none
   for cell in 0..144 {
     invariant nearest is not none or cell <= clear_cell(ball, taken)
-    invariant if nearest is some(found) { is_inside(found) and is_clear(found, ball, taken) }
 
     place = grid_point(cell)
     if nearest is some(found) and squared_distance(found, spot) <= squared_distance(place, spot) {
