@@ -9,7 +9,7 @@
 }
 
 .landing, .halo { cursor: pointer; pointer-events: auto }
-.pin { stroke: var(--swing); stroke-width: 5 }
+.pin { stroke: var(--swing); stroke-width: 5; filter: drop-shadow(0 0 2px var(--ink)) }
 .marker { fill: var(--swing); stroke: var(--ink); stroke-width: 3 }
 .landing text { fill: var(--ink); font-size: 31px; font-weight: 700; text-anchor: middle }
 .landing:hover .marker { stroke: white }
