@@ -56,6 +56,13 @@ pub fn set_aim(tab: BrowserTab, number: Int, aim: Int) {
   tab.type("Aim", "{aim}")
 }
 
+// Leaves the right arrow down, with the swing turned by so many degrees.
+pub fn hold_turned(tab: BrowserTab, number: Int, degrees: Int) {
+  tab.click("Adjust swing {number}")
+  tab.key_down("right")
+  for _ in 1..degrees { tab.key_repeat("right") }
+}
+
 pub fn borrow(tab: BrowserTab, button: Str) {
   tab.click(css(".wall > .link"))
   tab.click(button)
