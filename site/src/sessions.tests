@@ -153,6 +153,13 @@ fn Model.let_go(edit self) {
   if @held is not none { @change_to(@shown()) }
 }
 
+// One Undo has to give back the round that was showing, with any swing that was held.
+fn Model.replace_with(edit self, card: Card) {
+  @let_go()
+  @note_solutions()
+  @change_to(card)
+}
+
 fn Model.note_solutions(edit self) {
   for index in 0..9 {
     if @is_solved(@saved[@course], index) { @solved_by[index] = @saved[@course].lists[index] }
@@ -267,15 +274,13 @@ fn Model.take_step(edit self, tab: BrowserTab, step: Step) {
     :start_over => if @shown() != blank {
       @ask_to_start_over(tab)
       tab.click("Start over")
-      @change_to(blank)
+      @replace_with(blank)
     }
     :clear_holes => if @can_clear() {
       @ask_to_start_over(tab)
       tab.click("Clear the holes only")
       expect tab.attribute(css(miniature(1)), "aria-current") == "true"
-      @let_go()
-      @note_solutions()
-      @change_to(Card { ..@shown(), lists: blank.lists })
+      @replace_with(Card { ..@shown(), lists: blank.lists })
     }
     :think_better => if @shown() != blank {
       @ask_to_start_over(tab)
@@ -300,20 +305,18 @@ fn Model.take_step(edit self, tab: BrowserTab, step: Step) {
     }
     :borrow(number) => if @shown().swings[number - 1] != @solution().swings[number - 1] {
       borrow(tab, "Borrow swing {number}")
-      @let_go()
-      @note_solutions()
       var card = Card { ..@shown(), is_borrowed: true }
       card.swings[number - 1] = @solution().swings[number - 1]
-      @change_to(card)
+      @replace_with(card)
     }
     :show_solution => {
       borrow(tab, "Show the whole solution")
-      @change_to(@solution())
+      @replace_with(@solution())
     }
     :back_to_best => if @can_go_back() and copy @bests[@course] is some(best) {
       tab.click("Back to my best")
       tab.click("Bring it back")
-      @change_to(best)
+      @replace_with(best)
     }
     :replay(index) => {
       while not @shown().lists[index].is_empty() { @take_step(tab, :take_back(index)) }
