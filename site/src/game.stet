@@ -103,6 +103,12 @@ fn keep(changed: Round) {
   save(changed)
 }
 
+// A swing that's still held is kept first, so that Undo gives back the round that was showing.
+fn replace_round(take other: Round) {
+  keep_draft()
+  keep(other)
+}
+
 fn save(changed: Round) {
   motion.stop()
   to_beat = locker.save(changed)
@@ -184,16 +190,16 @@ pub fn borrow_swing(number: SwingNumber) {
 }
 
 pub fn show_designers_round() {
-  keep(designers_round(@course))
+  replace_round(designers_round(@course))
   replay_wall()
 }
 
 pub fn start_over() {
-  keep(Round())
+  replace_round(Round())
   (@hole_index, @selected) = (0, 1)
 }
 
-// A swing that's still held is kept first, so that Undo gives back the round that was showing.
+// Keeping a held swing may bring in another tab's work, so the round is read only after that.
 pub fn clear_holes() {
   keep_draft()
   keep(@kept.with_holes_cleared())
@@ -201,7 +207,7 @@ pub fn clear_holes() {
 }
 
 pub fn return_to_best() {
-  keep(@best?.round else return)
+  replace_round(@best?.round else return)
   replay_wall()
 }
 
