@@ -27,6 +27,9 @@ input::-webkit-slider-thumb { appearance: none; width: 18px; height: 18px; margi
 input::-moz-range-thumb { width: 18px; height: 18px; border: 0; border-radius: 50%; background: var(--swing) }
 .reading { font-variant-numeric: tabular-nums; font-weight: 600; text-align: right }
 
+/* A high-contrast theme paints over any background but one of its own colors. */
+@media (forced-colors: active) { .sliders input { --line: CanvasText; --swing: CanvasText } }
+
 /* On a tablet, or with a large font, the controls lie in a row under the green and the wall. */
 @media (720px <= width < 1120px), (720px <= width < 64rem) {
   .bag {

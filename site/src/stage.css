@@ -24,6 +24,9 @@ h2 small { margin-right: 0.3rem; color: var(--quiet); font: 600 0.95rem var(--fo
 .play:hover:enabled { filter: brightness(1.1) }
 .play:disabled { opacity: 1; background: var(--rough); color: var(--quiet); box-shadow: inset 0 0 0 1px var(--line) }
 
+/* A high-contrast theme takes away the colors that give these their shape. */
+@media (forced-colors: active) { .play, .onward { border: 1px solid } }
+
 .record { container-type: inline-size; display: flex; align-items: center; flex-wrap: wrap }
 .strokes { display: flex; gap: 0.25rem; margin: 0 auto 0 0; padding: 0; list-style: none }
 .strokes li { margin: 0 }
