@@ -70,14 +70,14 @@ test "the designer's solution neither becomes the best nor takes it away" {
   tab = open_with_the_43()
   borrow(tab, "Show the whole solution")
   expect tab.is_visible("All nine in 28 strokes, with borrowed swings.")
-  expect best_line(tab) == ["Best 43", "Borrowed"]
+  expect best_line(tab) == ["Best 43", "Round borrowed"]
   for aim in [52, 51] { set_aim(tab, 1, aim) }
   tab.reload()
-  expect totals(tab)[1] == "28" and best_line(tab) == ["Best 43", "Borrowed"]
+  expect totals(tab)[1] == "28" and best_line(tab) == ["Best 43", "Round borrowed"]
   start_over(tab)
   expect totals(tab)[0] == "0 of 9" and best_line(tab) == ["Best 43"]
   tab.click("Undo")
-  expect totals(tab)[1] == "28" and best_line(tab) == ["Best 43", "Borrowed"]
+  expect totals(tab)[1] == "28" and best_line(tab) == ["Best 43", "Round borrowed"]
 }
 
 test "a borrowed round isn't a best even with the player's swings, and the designer's can be" {
@@ -86,7 +86,7 @@ test "a borrowed round isn't a best even with the player's swings, and the desig
   borrow(tab, "Borrow swing 1")
   set_swing(tab, 1, 30, 30)
   play_lists(tab, the_43)
-  expect totals(tab)[0] == "9 of 9" and best_line(tab) == ["No best yet", "Borrowed"]
+  expect totals(tab)[0] == "9 of 9" and best_line(tab) == ["No best yet", "Round borrowed"]
   start_over(tab)
   set_swing(tab, 1, 51, 29)
   set_swing(tab, 2, 145, 72)
@@ -147,10 +147,10 @@ test "an old save's finished round is its best, unless it has the designer's swi
   tab.reload()
   expect totals(tab)[0] == "0 of 9" and best_line(tab) == ["Best 43"]
   tab.visit("/?course=7")
-  expect totals(tab)[0] == "9 of 9" and best_line(tab) == ["No best yet", "Borrowed"]
+  expect totals(tab)[0] == "9 of 9" and best_line(tab) == ["No best yet", "Round borrowed"]
   tab.press("right")
   tab.reload()
-  expect best_line(tab) == ["No best yet", "Borrowed"]
+  expect best_line(tab) == ["No best yet", "Round borrowed"]
 }
 
 test "a new best lasts for the visit, and no longer, when nothing can be saved" {

@@ -11,7 +11,7 @@ pub view BestRound() {
     } else {
       <span class="none">"No best yet"</span>
     }
-    if game.round.is_borrowed { <span class="badge warning">"Borrowed"</span> }
+    if game.round.is_borrowed { <span class="badge warning">"Round borrowed"</span> }
     <BackToBest key={locker.course_number} number={locker.course_number}/>
   </div>
 }

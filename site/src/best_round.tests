@@ -49,7 +49,7 @@ test "going back to the best takes the mark off a borrowed round that's otherwis
   tab.click("Bring it back")
   expect best_line(tab) == ["Best 43"] and tab.is_disabled(back)
   tab.click("Undo")
-  expect best_line(tab) == ["Best 43", "Borrowed"]
+  expect best_line(tab) == ["Best 43", "Round borrowed"]
 }
 
 test "none of the game's keys does anything while the question is open" {
@@ -126,8 +126,21 @@ test "the best, the mark and the news fit a phone, and never move the green" {
 test "the longest line under the totals fits the narrowest walls" {
   set_time_limit(2m)
   tab = open_tab("/")
-  tab.resize(each(340, 720, 1120), 600)
+  tab.resize(each(320, 340, 720, 1120), 600)
   borrow(tab, "Show the whole solution")
-  expect best_line(tab) == ["No best yet", "Borrowed"]
+  expect best_line(tab) == ["No best yet", "Round borrowed"]
   expect not tab.overflows_horizontally(css("html, .best-round"))
+}
+
+test "on a phone, the best, the mark and the button show whole and stand apart" {
+  set_time_limit(2m)
+  tab = open_with_the_43()
+  tab.resize(360, 740)
+  borrow(tab, "Borrow swing 2")
+  expect best_line(tab) == ["Best 43", "Round borrowed"]
+  expect not tab.overflows_horizontally(css("html, .best-round, .best-round > *"))
+  boxes = tab.bounding_boxes(css(".best-round > *"))
+  for index in 1..3 {
+    expect boxes[index].x >= boxes[index - 1].x + boxes[index - 1].width + 8.0
+  }
 }

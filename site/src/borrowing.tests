@@ -3,7 +3,7 @@ import ./player { borrow, play, play_lists, set_swing, start_over, swings, the_4
 
 with test_tabs
 
-fn is_marked(tab: BrowserTab) -> Bool { tab.is_visible("Borrowed") }
+fn is_marked(tab: BrowserTab) -> Bool { tab.is_visible("Round borrowed") }
 
 test "a round stays borrowed through adjustments and reloads, until it's started over" {
   tab = open_tab("/")

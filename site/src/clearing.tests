@@ -98,9 +98,9 @@ test "a borrowed round is still borrowed once its holes are cleared" {
   solution = lists(tab)
   clear_holes(tab)
   tab.reload()
-  expect lists(tab) == "" and best_line(tab) == ["No best yet", "Borrowed"]
+  expect lists(tab) == "" and best_line(tab) == ["No best yet", "Round borrowed"]
   play_lists(tab, solution)
-  expect totals(tab)[..2] == ["9 of 9", "28"] and best_line(tab) == ["No best yet", "Borrowed"]
+  expect totals(tab)[..2] == ["9 of 9", "28"] and best_line(tab) == ["No best yet", "Round borrowed"]
 }
 
 test "a swing that's still held stays through the clearing, and through its Undo" {

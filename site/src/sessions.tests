@@ -356,7 +356,7 @@ fn Model.expect_picture(self, tab: BrowserTab, picture: Str, index: Int) {
 fn Model.expect_best(self, tab: BrowserTab) {
   best = @best_total(@course)
   var line: List<Text> = [if best is some(total) { "Best {total}" } else { "No best yet" }]
-  if @shown().is_borrowed { line.push("Borrowed") }
+  if @shown().is_borrowed { line.push("Round borrowed") }
   expect best_line(tab) == line and tab.is_enabled("Back to my best") == @can_go_back()
   if @beaten is some((was, card)) and card == @shown() and card == @bests[@course] {
     expect tab.is_visible("A new best: {best else 0}, down from {was}.")
