@@ -27,7 +27,7 @@ li { margin: 0 }
 .miniature:hover { background: #1d3f2e }
 .miniature[aria-current] { box-shadow: 0 0 0 2px var(--chalk) }
 
-.heading { display: flex; align-items: baseline; gap: 0.4rem; padding-left: 0.15rem }
+.heading { display: flex; align-items: baseline; gap: 0.3rem; padding-left: 0.1rem }
 .heading span { color: var(--quiet); font-size: 0.78rem }
 
 .picture { position: relative; opacity: 0.55; transition: opacity 0.2s }
@@ -49,11 +49,11 @@ li { margin: 0 }
 .mark {
   position: absolute;
   top: 0.35rem;
-  right: 0.4rem;
+  right: 0.3rem;
   display: flex;
   align-items: center;
   gap: 0.1rem;
-  padding: 0 0.35rem;
+  padding: 0 0.3rem 0 0.2rem;
   border-radius: 1rem;
   background: var(--gold);
   color: var(--ink);

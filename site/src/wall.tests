@@ -1,5 +1,5 @@
 import test_tabs { BrowserTab, css, open_tab }
-import ./player { miniature, play, set_swing, solve_three }
+import ./player { miniature, open_with_the_43, play, set_swing, solve_three }
 
 with test_tabs
 
@@ -34,4 +34,15 @@ test "the news follows a swing while it's being changed" {
   tab.key_down("down")
   for _ in 0..54 { tab.key_repeat("down") }
   expect tab.texts(css(".news")) == ["Lost holes 2 and 3, with 1 still solved."]
+}
+
+test "a miniature's par stands clear of its score, even on the narrowest wall" {
+  set_time_limit(2m)
+  tab = open_with_the_43()
+  (width, height) = each((1280, 650), (720, 900))
+  tab.resize(width, height)
+  scores = tab.bounding_boxes(css(".miniature .mark"))
+  for index, par in tab.bounding_boxes(css(".miniature .heading span")) {
+    expect scores[index].x >= par.x + par.width + 5.0
+  }
 }
