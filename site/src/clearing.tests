@@ -1,7 +1,7 @@
 import test_tabs { BrowserTab, css, open_tab }
 import ./player {
-  best_line, borrow, clear_holes, miniature, open_with_the_43, play, play_lists, set_aim, swings,
-  the_43, totals,
+  best_line, borrow, clear_holes, miniature, open_with_the_43, play, play_lists, set_aim, set_swing,
+  start_over, swings, the_43, totals,
 }
 
 with test_tabs
@@ -42,6 +42,21 @@ test "clearing the holes keeps the swings and the chosen one, is saved, and is o
   tab.click("Redo")
   tab.reload()
   expect lists(tab) == "" and swings(tab) == turned
+}
+
+test "a swing that's kept is there to be played, and only a starting one is to be invented" {
+  tab = open_with_the_43()
+  set_aim(tab, 1, 31)
+  clear_holes(tab)
+  expect tab.texts(css(".advice p")) == ["Play swing 1, or drag from the ball to change it."]
+  tab.click("Adjust swing 3")
+  expect tab.texts(css(".advice p")) == ["Drag from the ball to invent swing 3, then play it."]
+  set_swing(tab, 3, 270, 61)
+  expect tab.texts(css(".advice p")) == ["Play swing 3, or drag from the ball to change it."]
+  borrow(tab, "Borrow swing 2")
+  expect best_line(tab) == ["Best 43", "Round borrowed"]
+  start_over(tab)
+  expect tab.texts(css(".advice p")) == ["Drag from the ball to invent swing 1, then play it."]
 }
 
 test "the holes can be played afresh for a new best" {
@@ -100,7 +115,8 @@ test "a borrowed round is still borrowed once its holes are cleared" {
   tab.reload()
   expect lists(tab) == "" and best_line(tab) == ["No best yet", "Round borrowed"]
   play_lists(tab, solution)
-  expect totals(tab)[..2] == ["9 of 9", "28"] and best_line(tab) == ["No best yet", "Round borrowed"]
+  expect totals(tab)[..2] == ["9 of 9", "28"]
+    and best_line(tab) == ["No best yet", "Round borrowed"]
 }
 
 test "a swing that's still held stays through the clearing, and through its Undo" {

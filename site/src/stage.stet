@@ -61,7 +61,7 @@ view Advice(par: Int, wants_hint: Bool) {
       if wants_hint {
         {words.hint_text(caddie.hint(game.hole, game.round.swings, game.plan))}
       } else if not game.is_rolling {
-        {words.advice(game.route, par, @unused)}
+        {words.advice(game.route, par, game.round.swings, @unused)}
       }
     </p>
     if game.shown_route.is_holed { <Onward/> }

@@ -3,10 +3,10 @@ import ./caddie { Hint }
 import ./course { Course }
 import ./route { Route, max_strokes }
 import ./scorecard { Scorecard }
-import ./swing { Swing, SwingNumber }
+import ./swing { Swing, SwingNumber, Swings, starting_swings }
 
 // `unused` is a swing that no hole depends on yet, if the player has one in hand.
-pub fn advice(route: Route, par: Int, unused: SwingNumber?) -> Text {
+pub fn advice(route: Route, par: Int, swings: Swings, unused: SwingNumber?) -> Text {
   if route.score() is some(strokes) { return verdict(strokes, par) }
   left = max_strokes - route.shots.size
   if left == 0 {
@@ -14,6 +14,10 @@ pub fn advice(route: Route, par: Int, unused: SwingNumber?) -> Text {
   }
 
   if unused is some(number) {
+    if swings.get(number) != starting_swings.get(number) {
+      return "Play swing {number}, or drag from the ball to change it."
+    }
+
     return "Drag from the ball to invent swing {number}, then play it."
   }
 
