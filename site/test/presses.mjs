@@ -11,6 +11,10 @@ const screens = [
   { width: 1280, height: 650 },
   { width: 1280, height: 800 },
   { width: 1920, height: 950 },
+  { width: 3840, height: 2020 },
+  { width: 1280, height: 650, font: 12 },
+  { width: 1280, height: 650, font: 24 },
+  { width: 800, height: 1100, font: 24 },
 ];
 
 const rounds = {
