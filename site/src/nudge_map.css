@@ -21,6 +21,10 @@ figcaption b { color: var(--chalk) }
   font-size: 0.75rem;
   font-weight: 600;
 }
+
+/* In a large font, the figure's line is taller than its square. */
+.cell span { pointer-events: none }
+
 .cell:hover { filter: brightness(1.3) }
 .holds { background: #23693f; color: var(--chalk) }
 .gains { background: #7cc47f; color: var(--ink) }

@@ -52,6 +52,6 @@ view Cell(nudge: Nudge, most_solved: Int) {
     aria-current={if nudge.swing == game.kept.swings.get(game.selected) { "true" }}
     on.click={game.adjust(nudge.swing)}
   >
-    "{nudge.card.solved}"
+    <span>"{nudge.card.solved}"</span>
   </button>
 }

@@ -24,6 +24,9 @@ h2 small { margin-right: 0.3rem; color: var(--quiet); font: 600 0.95rem var(--fo
 .play:hover:enabled { filter: brightness(1.1) }
 .play:disabled { opacity: 1; background: var(--rough); color: var(--quiet); box-shadow: inset 0 0 0 1px var(--line) }
 
+/* Beside the wall they take two lines, if they'd otherwise run under it. */
+@media (width >= 720px) { .play { white-space: normal } }
+
 /* A high-contrast theme takes away the colors that give these their shape. */
 @media (forced-colors: active) { .play, .onward { border: 1px solid } }
 
