@@ -1,7 +1,7 @@
 import test_tabs { BrowserTab, css, open_blank_tab, open_tab }
 import ./player {
-  best_line, borrow, clear_holes, open_with_the_43, play_lists, replay_hole, set_aim, set_swing,
-  start_over, strokes, swings, the_43, totals,
+  best_line, borrow, clear_holes, open_with_the_43, play_lists, replay_hole, saved_text, set_aim,
+  set_swing, start_over, strokes, swings, the_43, totals,
 }
 
 with test_tabs
@@ -100,7 +100,7 @@ test "a borrowed round isn't a best even with the player's swings, and the desig
 test "a best is saved as three swings and nine lists, and one that doesn't finish is none" {
   tab = open_with_the_43()
   set_aim(tab, 1, 31)
-  saved = tab.stored(:local, "bests") else ""
+  saved = saved_text(tab, "bests")
   expect saved
     == `{"bests":[[1,{"swings":{"first":{"aim":30,"strength":30},`
       + `"second":{"aim":150,"strength":45},"third":{"aim":270,"strength":60}},`
@@ -117,7 +117,7 @@ test "a best is saved as three swings and nine lists, and one that doesn't finis
 
 test "of two rounds that are finished at the same moment, the lower stands" {
   tab = open_with_the_43()
-  (rounds, bests) = (tab.stored(:local, "rounds") else "", tab.stored(:local, "bests") else "")
+  (rounds, bests) = (saved_text(tab, "rounds"), saved_text(tab, "bests"))
   (mine, theirs) = each([([2, 2, 2, 3][..], "[1,1,1,1,3]"), ([1, 1, 1, 1, 3][..], "[2,2,2,3]")])
   replay_hole(tab, 3, mine[..mine.size - 1])
   tab.store(:local, "rounds", rounds.replace("[1,1,1,1,3]", theirs), is_heard: false)

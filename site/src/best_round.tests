@@ -1,16 +1,12 @@
 import test_tabs { BrowserTab, css, open_tab }
-import ./keys
 import ./player {
-  best_line, borrow, miniature, open_with_the_43, play, replay_hole, set_aim, set_swing, swings,
-  totals,
+  best_line, borrow, clearing_offer, expect_keys_do_nothing, miniature, open_with_the_43, play,
+  question, replay_hole, set_aim, set_swing, swings, totals, undo_warning,
 }
 
 with test_tabs
 
 const back = "Back to my best"
-const undo_warning = "Undo gives your round back only until you reload or close this tab."
-
-fn question(tab: BrowserTab) -> List<Text> { tab.texts(css("dialog h2, dialog p")) }
 
 fn first_list(tab: BrowserTab) -> Text { tab.texts(css("{miniature(1)} .number")).join("") }
 
@@ -56,14 +52,14 @@ test "none of the game's keys does anything while the question is open" {
   set_time_limit(2m)
   tab = open_with_the_43()
   set_aim(tab, 1, 31)
-  before = tab.screen()
-  for command in keys.commands {
-    tab.click(back)
-    expect tab.is_focused("Keep my round")
-    tab.press(command.keys.replace("mod", "ctrl"))
-    tab.click("Keep my round")
-    expect tab.screen() == before
-  }
+  expect_keys_do_nothing(
+    tab,
+    open: () => {
+      tab.click(back)
+      expect tab.is_focused("Keep my round")
+    },
+    close: () => tab.click("Keep my round"),
+  )
 }
 
 test "the question goes when its course is left, and doesn't come back with it" {
@@ -101,12 +97,13 @@ test "the question follows what another tab does to the round and the best" {
 }
 
 test "the question about starting over says that the best is kept" {
-  offer = "“Clear the holes only” keeps your three swings."
   tab = open_with_the_43()
   tab.click("Start this course over")
-  expect question(tab)[1] == "9 holes are solved. {undo_warning} Your best of 43 is kept. {offer}"
+  expect question(tab)[1]
+    == "9 holes are solved. {undo_warning} Your best of 43 is kept. {clearing_offer}"
   replay_hole(open_tab("/"), 3, [2, 2, 2, 3])
-  expect question(tab)[1] == "9 holes are solved. {undo_warning} Your best of 42 is kept. {offer}"
+  expect question(tab)[1]
+    == "9 holes are solved. {undo_warning} Your best of 42 is kept. {clearing_offer}"
 }
 
 test "the best, the mark and the news fit a phone, and never move the green" {

@@ -1,5 +1,7 @@
 import test_tabs { BrowserTab, css, open_tab }
-import ./player { borrow, play, play_lists, set_swing, start_over, swings, the_43, totals }
+import ./player {
+  borrow, play, play_lists, saved_text, set_swing, start_over, swings, the_43, totals,
+}
 
 with test_tabs
 
@@ -52,7 +54,7 @@ test "the designer's swings aren't borrowed if the player finds them" {
 test "a swing that another tab borrows at the same moment marks the round that it's in" {
   tab = open_tab("/")
   play(tab, 4, [2])
-  theirs = (tab.stored(:local, "rounds") else "")
+  theirs = saved_text(tab, "rounds")
     .replace(`"aim":30,"strength":30`, `"aim":51,"strength":29`)
     .replace("false", "true")
   tab.store(:local, "rounds", theirs, is_heard: false)

@@ -1,7 +1,7 @@
 import test_tabs { BrowserTab, css, open_tab }
 import ./player {
-  best_line, borrow, clear_holes, miniature, open_with_the_43, play, play_lists, set_aim, set_swing,
-  start_over, swings, the_43, totals,
+  best_line, borrow, clear_holes, miniature, open_with_the_43, play, play_lists, saved_text,
+  set_aim, set_swing, start_over, swings, the_43, totals,
 }
 
 with test_tabs
@@ -147,7 +147,7 @@ test "the offer follows the strokes that another tab plays and takes back" {
 test "clearing doesn't put back a swing that another tab has changed at the same moment" {
   tab = open_tab("/")
   play(tab, 1, [1, 2])
-  saved = tab.stored(:local, "rounds") else ""
+  saved = saved_text(tab, "rounds")
   tab.store(:local, "rounds", saved.replace(`"aim":30`, `"aim":31`), is_heard: false)
   clear_holes(tab)
   tab.reload()

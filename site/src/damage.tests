@@ -1,7 +1,9 @@
 // What a player is told when the page opens on a damaged save.
 import test_tabs { BrowserTab, css, open_tab, wait }
 import ./fixtures { Smudge, smudged }
-import ./player { best_line, open_with_the_43, play, set_aim, solve_three, strokes, totals }
+import ./player {
+  best_line, open_with_the_43, play, saved_text, set_aim, solve_three, strokes, totals,
+}
 
 with test_tabs
 
@@ -36,7 +38,7 @@ test "a damaged round is mentioned even if it's another course's" {
   play(tab, 1, [3, 3])
   tab.click("Previous course")
   solve_three(tab)
-  sound = tab.stored(:local, "rounds") else ""
+  sound = saved_text(tab, "rounds")
   reload_with(tab, sound.replace("[3,3]", "[3,4]"))
   expect totals(tab)[0] == "3 of 9" and tab.is_visible(notice)
   reload_with(tab, sound)
@@ -67,7 +69,7 @@ fn expect_told_of_any_loss(tab: BrowserTab, text: Str) {
 test "the notice shows just when a course has lost its round" {
   set_time_limit(2m)
   tab = open_with_two_rounds()
-  sound = tab.stored(:local, "rounds") else ""
+  sound = saved_text(tab, "rounds")
   at = each(0, sound.size * 3 / 4, sound.size - 5)
   expect_told_of_any_loss(tab, smudged(sound, at, 1, each(Smudge.all)))
 }
@@ -75,7 +77,7 @@ test "the notice shows just when a course has lost its round" {
 test "the notice also shows just then if the damage leaves good JSON" {
   set_time_limit(2m)
   tab = open_with_two_rounds()
-  sound = tab.stored(:local, "rounds") else ""
+  sound = saved_text(tab, "rounds")
   damaged = each([
     `{}`,
     `null`,
@@ -107,7 +109,7 @@ test "a damaged round doesn't cost the best, nor a damaged best the round" {
   (hits_round, hits_best) = each([(true, false), (false, true), (true, true)])
   for (key, is_hit) in [("rounds", hits_round), ("bests", hits_best)] {
     if is_hit {
-      tab.store(:local, key, (tab.stored(:local, key) else "").replace("[1,1,2,2]", damage))
+      tab.store(:local, key, saved_text(tab, key).replace("[1,1,2,2]", damage))
     }
   }
 
@@ -127,7 +129,7 @@ test "a damaged round doesn't cost the best, nor a damaged best the round" {
 
 test "a damaged best costs no other course its best, and its text is kept" {
   tab = open_with_a_best()
-  damaged = (tab.stored(:local, "bests") else "").replace("}]]}", `}],[2,{"plans":[[4]]}]]}`)
+  damaged = saved_text(tab, "bests").replace("}]]}", `}],[2,{"plans":[[4]]}]]}`)
   tab.store(:local, "bests", damaged)
   tab.reload()
   expect best_line(tab) == ["Best 43"] and notices(tab) == [bests_notice]

@@ -1,10 +1,8 @@
 // A gesture changes one swing, in one step, and leaves nothing on the screen that isn't saved.
 import test_tabs { BrowserTab, css, open_tab }
-import ./player { play, swings }
+import ./player { play, swings, untouched }
 
 with test_tabs
-
-const untouched: List<Text> = ["30° · 30", "150° · 45", "270° · 60"]
 
 fn expect_saved(tab: BrowserTab) {
   shown = swings(tab)

@@ -1,9 +1,7 @@
 import test_tabs { BrowserTab, becomes_true, css, open_tab, role }
-import ./player { miniature, play, solve_three, strokes, swings, totals }
+import ./player { miniature, play, solve_three, strokes, swings, totals, untouched }
 
 with test_tabs
-
-const untouched: List<Text> = ["30° · 30", "150° · 45", "270° · 60"]
 
 fn open_game() -> BrowserTab {
   tab = open_tab("/")

@@ -2,7 +2,7 @@
 import test_tabs { BrowserTab, open_tab }
 import ./player {
   best_line, borrow, hold_turned, open_with_the_43, play, replay_hole, set_aim, start_over, strokes,
-  swings, totals,
+  swings, totals, untouched,
 }
 
 with test_tabs
@@ -20,11 +20,7 @@ test "starting over, or showing the solution, keeps a held swing first" {
   if is_starting_over { start_over(tab) } else { borrow(tab, "Show the whole solution") }
   tab.key_up("right")
   expect swings(tab)
-    == if is_starting_over {
-      ["30° · 30", "150° · 45", "270° · 60"]
-    } else {
-      ["51° · 29", "145° · 72", "284° · 46"]
-    }
+    == if is_starting_over { untouched } else { ["51° · 29", "145° · 72", "284° · 46"] }
 
   tab.click("Undo")
   expect strokes(tab) == "1 1" and swings(tab)[0] == "32° · 30"

@@ -1,9 +1,9 @@
 import test_tabs { BrowserTab, css, open_tab }
-import ./player { miniature, play, set_swing, solve_three, standing, strokes, swings, totals }
+import ./player {
+  miniature, play, saved_text, set_swing, solve_three, standing, strokes, swings, totals,
+}
 
 with test_tabs
-
-fn saved_text(tab: BrowserTab) -> Text { tab.stored(:local, "rounds") else "" }
 
 test "a round is still there after a reload, which opens its first unsolved hole" {
   tab = open_tab("/")
@@ -17,7 +17,7 @@ test "a round is still there after a reload, which opens its first unsolved hole
 test "only swings, lists of swing numbers and the mark of borrowing are saved" {
   tab = open_tab("/")
   play(tab, 2, [3, 2, 2])
-  saved = tab.stored(:local, "rounds") else ""
+  saved = saved_text(tab, "rounds")
   expect saved
     == `{"rounds":[[1,{"swings":{"first":{"aim":30,"strength":30},`
       + `"second":{"aim":150,"strength":45},"third":{"aim":270,"strength":60}},`
@@ -58,7 +58,7 @@ test "two tabs that take turns don't lose each other's strokes" {
 // Plays hole 1 and weakens swing 3 as another tab would, at the same moment as this tab's next
 // move.
 fn play_elsewhere_unheard(tab: BrowserTab) {
-  theirs = saved_text(tab)
+  theirs = saved_text(tab, "rounds")
     .replace(`"plans":[[],`, `"plans":[[1,1,2,2],`)
     .replace(`"strength":60`, `"strength":59`)
   tab.store(:local, "rounds", theirs, is_heard: false)
@@ -98,8 +98,9 @@ test "the game can be played when what's saved is damaged" {
 test "a damaged round costs no other course its round, and its text is kept" {
   tab = open_tab("/")
   solve_three(tab)
-  damaged = saved_text(tab).replace(`}]],"last_played"`, `}],[2,{"plans":[[4]]}]],"last_played"`)
-  expect damaged != saved_text(tab)
+  damaged =
+    saved_text(tab, "rounds").replace(`}]],"last_played"`, `}],[2,{"plans":[[4]]}]],"last_played"`)
+  expect damaged != saved_text(tab, "rounds")
   tab.store(:local, "rounds", damaged)
   tab.reload()
   expect totals(tab) == ["3 of 9", "12", "+5"]
@@ -117,7 +118,7 @@ test "a damaged round costs no other course its round, and its text is kept" {
 test "a save that can't be read at all is set aside before it's replaced" {
   tab = open_tab("/")
   solve_three(tab)
-  cut_short = saved_text(tab).first_bytes(100)
+  cut_short = saved_text(tab, "rounds").first_bytes(100)
   tab.store(:local, "rounds", cut_short)
   tab.reload()
   play(tab, 4, [1])

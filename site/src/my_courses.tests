@@ -1,7 +1,7 @@
 import test_tabs { BrowserTab, css, open_blank_tab, open_tab, wait }
-import ./keys
 import ./player {
-  borrow, clear_holes, open_with_the_43, play, set_aim, set_swing, start_over, strokes, totals,
+  borrow, clear_holes, expect_keys_do_nothing, open_with_the_43, play, saved_text, set_aim,
+  set_swing, start_over, strokes, totals,
 }
 
 with test_tabs
@@ -65,18 +65,14 @@ test "a best is enough for a row, unless it doesn't finish the course" {
   start_over(tab)
   open_list(tab)
   expect rows(tab) == ["1 0 of 9 0 43 (+15)"]
-  tab.store(:local, "bests", (tab.stored(:local, "bests") else "").replace("[1,1,2,2]", "[1,1,2]"))
+  tab.store(:local, "bests", saved_text(tab, "bests").replace("[1,1,2,2]", "[1,1,2]"))
   expect rows(tab) == [] and tab.is_visible(nothing_played)
 }
 
 test "an old save's finished round is listed as the best" {
   tab = open_with_the_43()
   tab.store(:local, "bests", none)
-  tab.store(
-    :local,
-    "rounds",
-    (tab.stored(:local, "rounds") else "").replace(`,"is_borrowed":false`, ""),
-  )
+  tab.store(:local, "rounds", saved_text(tab, "rounds").replace(`,"is_borrowed":false`, ""))
   open_list(tab)
   expect rows(tab) == ["1 9 of 9 43 43 (+15)"]
 }
@@ -95,14 +91,7 @@ test "none of the game's keys does anything while the list is open, and Escape c
   tab = open_tab("/")
   play(tab, 4, [1, 2])
   tab.click("Undo")
-  before = tab.screen()
-  for command in keys.commands {
-    open_list(tab)
-    tab.press(command.keys.replace("mod", "ctrl"))
-    tab.press("escape")
-    expect tab.screen() == before
-  }
-
+  expect_keys_do_nothing(tab, open: () => open_list(tab), close: () => tab.press("escape"))
   tab.press("backspace")
   expect strokes(tab) == ""
 }
@@ -140,7 +129,7 @@ test "the box opens a course from 1 to 999, and refuses anything else" {
 
 // Saves course 1's round as the round of each of these courses.
 fn copy_round_to(tab: BrowserTab, numbers: [Int]) {
-  saved = tab.stored(:local, "rounds") else ""
+  saved = saved_text(tab, "rounds")
   round = saved[`{"rounds":[[1,`.size..saved.size - `]],"last_played":1}`.size]
   entries = numbers.map(number => "[{number},{round}]")
   tab.store(:local, "rounds", `{"rounds":[` + entries.join(",") + "]}")

@@ -1,5 +1,7 @@
-// What the page tests do and read, in a player's terms. They all play course 1.
+// What the page tests do and read, in a player's terms. The lists here are for course 1, and the
+// rest suits any course.
 import test_tabs { BrowserTab, css, open_blank_tab, wait }
+import ./keys
 
 // Ways round the first three holes with the starting swings. Their pars are 2, 2, 3.
 pub const easy_plans: List<List<Int>> = [[1, 1, 2, 2], [3, 2, 2], [1, 1, 1, 1, 3]]
@@ -95,3 +97,24 @@ pub fn set_swing(tab: BrowserTab, number: Int, aim: Int, strength: Int) {
 }
 
 pub fn swings(tab: BrowserTab) -> List<Text> { tab.texts(css(".choice span")) }
+
+// How the three swings read before any is changed.
+pub const untouched: List<Text> = ["30° · 30", "150° · 45", "270° · 60"]
+
+pub fn question(tab: BrowserTab) -> List<Text> { tab.texts(css("dialog h2, dialog p")) }
+
+pub const undo_warning = "Undo gives your round back only until you reload or close this tab."
+pub const clearing_offer = "“Clear the holes only” keeps your three swings."
+
+// Presses each of the game's keys behind a dialog, which is opened afresh for each.
+pub fn expect_keys_do_nothing(tab: BrowserTab, open: fn(), close: fn()) {
+  before = tab.screen()
+  for command in keys.commands {
+    open()
+    tab.press(command.keys.replace("mod", "ctrl"))
+    close()
+    expect tab.screen() == before
+  }
+}
+
+pub fn saved_text(tab: BrowserTab, key: Str) -> Text { tab.stored(:local, key) else "" }

@@ -6,7 +6,7 @@ import test_tabs { BrowserTab, css, open_blank_tab, open_tab, wait }
 import ./course { Course }
 import ./designer { design }
 import ./drawing { trail }
-import ./player { best_line, borrow, miniature, standing, strokes, swings, totals }
+import ./player { best_line, borrow, miniature, saved_text, standing, strokes, swings, totals }
 import ./shot { Shot, hit }
 import ./swing { Swing, SwingNumber, swing_numbers }
 
@@ -221,7 +221,7 @@ fn Model.ask_to_start_over(self, tab: BrowserTab) {
   for key in ["1", "backspace", "ctrl+z"] { tab.press(key) }
   expect tab.texts(css("dialog h2")) == ["Start course {@course + 1} over?"]
   expect tab.is_visible("Clear the holes only") == @can_clear()
-  expect (tab.stored(:local, "rounds") else "").starts_with(@saved_rounds())
+  expect saved_text(tab, "rounds").starts_with(@saved_rounds())
 }
 
 fn Model.take_step(edit self, tab: BrowserTab, step: Step) {
@@ -396,7 +396,7 @@ fn Model.expect_shown(self, tab: BrowserTab) {
   expect swings(tab) == card.swings.map(swing => "{swing.aim}° · {swing.strength}")
   expect tab.is_disabled("Undo") == @past[@course].is_empty()
   expect tab.is_disabled("Redo") == @future[@course].is_empty()
-  expect (tab.stored(:local, "rounds") else "").starts_with(@saved_rounds())
+  expect saved_text(tab, "rounds").starts_with(@saved_rounds())
 }
 
 fn run_session(steps: [Step], first: Card = begun) {

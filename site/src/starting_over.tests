@@ -1,17 +1,14 @@
 import test_tabs { BrowserTab, css, open_tab }
-import ./keys
-import ./player { play, set_swing, solve_three, swings, totals }
+import ./player {
+  clearing_offer, expect_keys_do_nothing, play, question, set_swing, solve_three, swings, totals,
+  undo_warning, untouched,
+}
 
 with test_tabs
 
 fn round_shown(tab: BrowserTab) -> List<Text> {
   swings(tab) + tab.texts(css(".wall .number")) + totals(tab)
 }
-
-fn question(tab: BrowserTab) -> List<Text> { tab.texts(css("dialog h2, dialog p")) }
-
-const undo_warning = "Undo gives your round back only until you reload or close this tab."
-const offer = "“Clear the holes only” keeps your three swings."
 
 test "one tap and a reload don't lose a round" {
   tab = open_tab("/")
@@ -27,7 +24,8 @@ test "the question says what would be lost, and the round is kept unless the pla
   solve_three(tab)
   before = round_shown(tab)
   tab.click("Start this course over")
-  expect question(tab) == ["Start course 1 over?", "3 holes are solved. {undo_warning} {offer}"]
+  expect question(tab)
+    == ["Start course 1 over?", "3 holes are solved. {undo_warning} {clearing_offer}"]
   expect tab.is_focused("Keep my round")
   tab.press("1")
   match each(1, 2, 3) {
@@ -50,7 +48,7 @@ test "starting over clears the swings and the holes, and is one step to undo" {
   tab.click("Start this course over")
   tab.click("Start over")
   expect question(tab) == []
-  expect round_shown(tab) == ["30° · 30", "150° · 45", "270° · 60", "0 of 9", "0", "Even"]
+  expect round_shown(tab) == untouched + ["0 of 9", "0", "Even"]
   tab.click("Undo")
   expect round_shown(tab) == before and totals(tab) == ["3 of 9", "12", "+5"]
 }
@@ -60,13 +58,11 @@ test "none of the game's keys does anything while the question is open" {
   tab = open_tab("/")
   play(tab, 4, [1, 2])
   tab.click("Undo")
-  before = tab.screen()
-  for command in keys.commands {
-    tab.click("Start this course over")
-    tab.press(command.keys.replace("mod", "ctrl"))
-    tab.click("Keep my round")
-    expect tab.screen() == before
-  }
+  expect_keys_do_nothing(
+    tab,
+    open: () => tab.click("Start this course over"),
+    close: () => tab.click("Keep my round"),
+  )
 
   // They work again as soon as it's closed.
   tab.press("backspace")
@@ -104,7 +100,8 @@ test "the question goes when its course is left, and doesn't come back with it" 
   tab.click("Next course")
   play(tab, 1, [1, 3, 1, 1])
   tab.click("Start this course over")
-  expect question(tab) == ["Start course 2 over?", "1 hole is solved. {undo_warning} {offer}"]
+  expect question(tab)
+    == ["Start course 2 over?", "1 hole is solved. {undo_warning} {clearing_offer}"]
   tab.back()
   expect question(tab) == [] and totals(tab)[0] == "3 of 9"
   tab.forward()
@@ -141,10 +138,12 @@ test "the question counts a hole that another tab solves, and Undo gives that ba
   (tab, other) = (open_tab("/"), open_tab("/"))
   play(tab, 4, [1])
   tab.click("Start this course over")
-  expect question(tab) == ["Start course 1 over?", "No holes are solved. {undo_warning} {offer}"]
+  expect question(tab)
+    == ["Start course 1 over?", "No holes are solved. {undo_warning} {clearing_offer}"]
   play(other, 1, [1, 1, 2, 2])
   play(open_tab("/?course=2"), 1, [1, 3, 1, 1])
-  expect question(tab) == ["Start course 1 over?", "1 hole is solved. {undo_warning} {offer}"]
+  expect question(tab)
+    == ["Start course 1 over?", "1 hole is solved. {undo_warning} {clearing_offer}"]
   expect tab.is_focused("Keep my round")
   tab.click("Start over")
   expect totals(other)[0] == "0 of 9" and totals(open_tab("/?course=2"))[0] == "1 of 9"
