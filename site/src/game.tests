@@ -1,5 +1,5 @@
 import test_tabs { css, open_tab }
-import ./player { play, solve_three, strokes, swings, totals }
+import ./player { plans_of, play, solve_three, strokes, swings, the_43, totals }
 
 with test_tabs
 
@@ -45,33 +45,10 @@ test "Undo can't reach into another course, or over another tab's strokes" {
   expect tab.is_disabled("Undo")
 }
 
-test "starting over clears the swings and the holes, and can be undone" {
-  tab = open_tab("/")
-  expect tab.is_disabled("Start this course over")
-  solve_three(tab)
-  tab.type("Aim", "0")
-  tab.click("Start this course over")
-  tab.click("Start over")
-  expect swings(tab) == ["30° · 30", "150° · 45", "270° · 60"]
-  expect tab.count(css(".wall .number, .lost")) == 0
-  tab.click("Undo")
-  expect tab.count(css(".wall .number")) == 12
-}
-
-// These lists for the starting swings come to 43 against a par of 28.
 test "a whole course can be played, and leads on to the next" {
   tab = open_tab("/")
   tab.set_reduced_motion(true)
-  solve_three(tab)
-  rest: List<List<Int>> = [
-    [2, 2, 2, 1, 1, 3],
-    [1, 2, 1, 2, 1],
-    [1, 1, 1, 2, 1],
-    [1, 3, 1, 1],
-    [1, 1, 2, 3, 3],
-    [3, 2, 3, 1, 3, 3],
-  ]
-  for index, numbers in rest { play(tab, index + 4, numbers) }
+  for index, plan in plans_of(the_43) { play(tab, index + 1, plan) }
   expect totals(tab) == ["9 of 9", "43", "+15"]
   expect tab.is_visible("All nine in 43 strokes! Can you get down to 28?")
   tab.click("On to course 2")

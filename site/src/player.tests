@@ -1,10 +1,17 @@
 // What the page tests do and read, in a player's terms. The lists here are for course 1, and the
 // rest suits any course.
+import json
 import test_tabs { BrowserTab, css, open_blank_tab, wait }
 import ./keys
+import ./swing { starting_swings }
 
-// Ways round the first three holes with the starting swings. Their pars are 2, 2, 3.
-pub const easy_plans: List<List<Int>> = [[1, 1, 2, 2], [3, 2, 2], [1, 1, 1, 1, 3]]
+// The starting swings' lists for the whole course, which come to 43 against a par of 28.
+pub const the_43 = "1122 322 11113 222113 12121 11121 1311 11233 323133"
+
+// Gives [[1, 2], [3]] for "12 3".
+pub fn plans_of(lists: Str) -> List<List<Int>> {
+  lists.words().list().map(list => list.bytes.map(digit => Int(digit - '0')))
+}
 
 pub fn miniature(hole: Int) -> Text { ".wall li:nth-child({hole}) button" }
 
@@ -16,32 +23,28 @@ pub fn play(tab: BrowserTab, hole: Int, numbers: [Int]) {
 
 pub fn let_ball_stop() { wait(2s) }
 
+// These take 4, 3 and 5 strokes, against pars of 2, 2 and 3.
 pub fn solve_three(tab: BrowserTab) {
-  for index, plan in easy_plans { play(tab, index + 1, plan) }
+  for index, plan in plans_of(the_43)[..3] { play(tab, index + 1, plan) }
 }
-
-// The starting swings' lists for the whole course, which come to 43 against a par of 28.
-pub const the_43 = "1122 322 11113 222113 12121 11121 1311 11233 323133"
 
 // Plays a list on each hole in turn, from the keyboard.
 pub fn play_lists(tab: BrowserTab, lists: Str) {
-  for index, list in lists.words().list() {
+  for index, plan in plans_of(lists) {
     tab.click(css(miniature(index + 1)))
-    for key in list.chars { tab.press("{key}") }
+    for number in plan { tab.press("{number}") }
   }
 }
 
 // All but the last stroke come from a save, which is much quicker than playing them.
 pub fn open_with_the_43() -> BrowserTab {
-  tab = open_blank_tab()
-  tab.store(
-    :local,
-    "rounds",
-    `{"rounds":[[1,{"swings":{"first":{"aim":30,"strength":30},`
-      + `"second":{"aim":150,"strength":45},"third":{"aim":270,"strength":60}},`
-      + `"plans":[[1,1,2,2],[3,2,2],[1,1,1,1,3],[2,2,2,1,1,3],[1,2,1,2,1],[1,1,1,2,1],`
-      + `[1,3,1,1],[1,1,2,3,3],[3,2,3,1,3]],"is_borrowed":false}]]}`,
+  rounds = json.fill(
+    `{"rounds":[[1,{"swings":?,"plans":?,"is_borrowed":false}]]}`,
+    starting_swings,
+    plans_of(the_43[..the_43.size - 1]),
   )
+  tab = open_blank_tab()
+  tab.store(:local, "rounds", rounds)
   tab.visit("/")
   tab.press("3")
   tab

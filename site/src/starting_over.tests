@@ -42,15 +42,19 @@ test "the question says what would be lost, and the round is kept unless the pla
 
 test "starting over clears the swings and the holes, and is one step to undo" {
   tab = open_tab("/")
+  expect tab.is_disabled("Start this course over")
   solve_three(tab)
-  set_swing(tab, 2, 150, 46)
+  loses_holes = each(false, true)
+  if loses_holes { set_swing(tab, 3, 0, 60) } else { set_swing(tab, 2, 150, 46) }
+  expect (tab.count(css(".lost")) > 0) == loses_holes
   before = round_shown(tab)
   tab.click("Start this course over")
   tab.click("Start over")
-  expect question(tab) == []
+  expect question(tab) == [] and tab.count(css(".lost")) == 0
   expect round_shown(tab) == untouched + ["0 of 9", "0", "Even"]
   tab.click("Undo")
-  expect round_shown(tab) == before and totals(tab) == ["3 of 9", "12", "+5"]
+  expect round_shown(tab) == before and tab.count(css(".wall .number")) == 12
+  expect loses_holes or totals(tab) == ["3 of 9", "12", "+5"]
 }
 
 test "none of the game's keys does anything while the question is open" {
