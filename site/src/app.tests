@@ -129,14 +129,6 @@ test "on a phone, the wall stays in view while a swing is adjusted" {
     and 0.0 <= tab.bounding_box(css(miniature(9))).y < 20.0
 }
 
-test "a marker that would be under the ball can still be clicked" {
-  tab = open_tab("/")
-  expect not tab.bounding_box(css(".landing.swing-3 text"))
-    .overlaps(tab.bounding_box(css(".stage .grip")))
-  tab.click(css(".landing.swing-3 text"))
-  expect strokes(tab) == "3"
-}
-
 test "the previews start from where the ball lies now" {
   tab = open_tab("/")
   play(tab, 1, [3])

@@ -1,4 +1,4 @@
-import test_tabs { BrowserTab, css, open_blank_tab, open_tab }
+import test_tabs { css, open_blank_tab, open_tab }
 import ./player {
   best_line, borrow, clear_holes, open_with_the_43, play_lists, replay_hole, saved_text, set_aim,
   set_swing, start_over, strokes, swings, the_43, totals,

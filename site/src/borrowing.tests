@@ -1,4 +1,4 @@
-import test_tabs { BrowserTab, css, open_tab }
+import test_tabs { BrowserTab, open_tab }
 import ./player {
   borrow, play, play_lists, saved_text, set_swing, start_over, swings, the_43, totals,
 }

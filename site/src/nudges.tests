@@ -1,4 +1,4 @@
-import ./fixtures { square_course, square_swings }
+import ./fixtures { square_course }
 import ./round { designers_round }
 
 fn solved_counts(round: Round) -> List<Text> {

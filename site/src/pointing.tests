@@ -1,28 +1,9 @@
 // A click goes to what the player sees under the pointer.
 import test_tabs { BoundingBox, BrowserTab, css, open_blank_tab, open_tab }
-import ./player {
-  let_ball_stop, miniature, open_with_the_43, play, set_aim, set_swing, standing, strokes, totals,
-}
+import ./player { let_ball_stop, miniature, open_with_the_43, set_aim, set_swing, strokes, totals }
+import ./positions { click_at, click_middle, middle, open_crowded, points_showing, tap_at }
 
 with test_tabs
-
-fn middle(box: BoundingBox) -> (F64, F64) { (box.x + box.width / 2.0, box.y + box.height / 2.0) }
-
-// This clicks whatever is at that point of the window, which needn't be what's drawn there.
-fn click_at(tab: BrowserTab, point: (F64, F64)) {
-  page = tab.bounding_box(css(".game"))
-  tab.point_at(css(".game"), point.0 - page.x, point.1 - page.y)
-  tab.pointer_down()
-  tab.pointer_up()
-}
-
-fn tap_at(tab: BrowserTab, point: (F64, F64)) {
-  page = tab.bounding_box(css(".game"))
-  tab.finger_down(css(".game"), point.0 - page.x, point.1 - page.y)
-  tab.finger_up()
-}
-
-fn click_middle(tab: BrowserTab, target: Str) { click_at(tab, middle(tab.bounding_box(target))) }
 
 // The middles of the cells, if the box is cut into so many columns and rows.
 fn grid(box: BoundingBox, columns: Int, rows: Int) -> List<(F64, F64)> {
@@ -133,123 +114,11 @@ test "on a large screen, the green is large and each play button plays its swing
   expect is_open(tab, 3) and strokes(tab) == "1 2 3"
 }
 
-test "a marker that's beside another plays its own swing" {
-  tab = open_tab("/")
-  set_swing(tab, 1, 150, 42)
-  click_at(tab, middle(tab.bounding_box(css(".landing.swing-1 text"))))
-  expect strokes(tab) == "1"
-}
-
-fn marker(number: Int) -> Text { css(".landing.swing-{number} g > .marker") }
-
-fn markers_are_apart(tab: BrowserTab) -> Bool {
-  [(1, 2), (1, 3), (2, 3)].all(((first, second)) => {
-    (one, other) = (tab.bounding_box(marker(first)), tab.bounding_box(marker(second)))
-    (middle(one).0 - middle(other).0).hypot(middle(one).1 - middle(other).1) > one.width
-  })
-}
-
-test "two swings that end side by side each have a marker that shows whole" {
-  set_time_limit(2m)
-  tab = open_tab("/")
-  tab.click(css(miniature(4)))
-  expect markers_are_apart(tab)
-  click_middle(tab, marker(2))
-  expect strokes(tab) == "2"
-
-  set_swing(tab, 1, 51, 29)
-  set_swing(tab, 2, 145, 72)
-  set_swing(tab, 3, 284, 46)
-  tab.click(css(miniature(2)))
-  expect markers_are_apart(tab)
-  for number in [1, 2] {
-    click_middle(tab, marker(number))
-    let_ball_stop()
-  }
-
-  expect standing(tab, 2) == "Hole 2, par 2, solved in 2"
-}
-
-test "two swings that would both sink the ball each have a marker that leads to the cup" {
-  set_time_limit(2m)
-  tab = open_tab("/")
-  set_swing(tab, 3, 150, 45)
-  play(tab, 1, [1, 1, 2])
-  expect markers_are_apart(tab)
-  cup = tab.attribute(css(".stage .cup"), "transform")
-  for number in [2, 3] {
-    expect tab.attribute(css(".landing.swing-{number}"), "transform") == cup
-    click_middle(tab, marker(number))
-    expect strokes(tab) == "1 1 2 {number}" and standing(tab, 1) == "Hole 1, par 2, solved in 4"
-    tab.click("Take back")
-  }
-}
-
-// These two land 60 apart, which leaves a gap of 10 between their markers.
-test "a click that just misses a marker goes to the nearest" {
-  tab = open_tab("/")
-  tab.set_reduced_motion(true)
-  set_swing(tab, 1, 150, 40)
-  (one, other) = (middle(tab.bounding_box(marker(1))), middle(tab.bounding_box(marker(2))))
-  for (share, number) in [(0.46, 1), (0.54, 2)] {
-    click_at(tab, (one.0 + (other.0 - one.0) * share, one.1 + (other.1 - one.1) * share))
-    expect strokes(tab) == "{number}"
-    tab.press("backspace")
-  }
-}
-
-test "the marker of a short putt can be clicked" {
-  tab = open_tab("/")
-  set_swing(tab, 2, 315, 5)
-  click_at(tab, middle(tab.bounding_box(css(".landing.swing-2 text"))))
-  expect strokes(tab) == "2"
-}
-
 test "a hand of the dial that's beside another is the one that's grabbed" {
   tab = open_tab("/")
   set_swing(tab, 1, 150, 30)
   click_at(tab, middle(tab.bounding_box(css(".dial .swing-1 .chip"))))
   expect tab.attribute("Adjust swing 1", "aria-pressed") == "true"
-}
-
-// The middle of a disc and four points near its edge, less those that a later disc is drawn over.
-fn points_showing(discs: [BoundingBox], place: Int) -> List<(F64, F64)> {
-  (x, y) = middle(discs[place])
-  reach = 0.4 * discs[place].width
-  [(x, y), (x - reach, y), (x + reach, y), (x, y - reach), (x, y + reach)].filter(
-    point => discs[place + 1..].all(
-      later => (point.0 - middle(later).0).hypot(point.1 - middle(later).1)
-        > later.width / 2.0 + 1.0
-    )
-  )
-}
-
-// Three swings that end near each other, and if they're weak, near the ball.
-fn open_crowded(aim: Int, strength: Int) -> BrowserTab {
-  tab = open_tab("/")
-  tab.set_reduced_motion(true)
-  for number in 1..=3 {
-    set_swing(tab, number, (aim + 10 * number) % 360, strength + (number - 1) * strength / 4)
-  }
-
-  tab
-}
-
-test "all of each marker shows, and plays its swing" {
-  set_time_limit(2m)
-  tab = open_crowded(each(130, 250, 330), each(5, 20))
-
-  // Each swing has a dot where it lands, and then its number.
-  discs = tab.bounding_boxes(css(".landing .marker"))
-  for number in 1..=3 {
-    points = points_showing(discs, 2 * number - 1)
-    expect points.size == 5
-    for point in points {
-      click_at(tab, point)
-      expect strokes(tab) == "{number}"
-      tab.press("backspace")
-    }
-  }
 }
 
 test "any part of a hand's tip that shows takes hold of its swing" {

@@ -1,5 +1,5 @@
 // What the pointer can find out by resting on something, the keyboard can too.
-import test_tabs { css, open_tab, role, wait }
+import test_tabs { open_tab, role, wait }
 import ./player { play, set_swing }
 
 with test_tabs
