@@ -1,6 +1,7 @@
-import test_tabs { css, open_tab }
+import test_tabs { BrowserTab, css, open_tab }
 import ./player {
-  let_ball_stop, miniature, play, set_swing, solve_three, standing, strokes, totals,
+  let_ball_stop, miniature, open_with_the_43, play, set_swing, solve_three, standing, strokes,
+  totals,
 }
 
 with test_tabs
@@ -80,6 +81,12 @@ test "a solved hole offers the next one that isn't" {
   expect tab.texts(css(".stage h2")) == ["Hole 3 The Hammer"] and tab.count(css(".onward")) == 0
 }
 
+fn hint_on(tab: BrowserTab, hole: Int) -> List<Text> {
+  tab.click(css(miniature(hole)))
+  tab.click("Hint")
+  tab.texts(css(".advice p"))
+}
+
 test "following the hints finishes a hole in the strokes that they promised" {
   tab = open_tab("/")
   for number in [1, 1, 2, 2] {
@@ -90,6 +97,17 @@ test "following the hints finishes a hole in the strokes that they promised" {
   }
 
   expect totals(tab) == ["1 of 9", "4", "+2"]
+}
+
+test "a hint says when a hole can't be bettered, when it can, and when it can't be finished" {
+  tab = open_with_the_43()
+  play(tab, 4, [])
+  expect tab.texts(css(".advice p")) == ["In the cup in 6: they all count."]
+  expect hint_on(tab, 4) == ["These swings can't do it in fewer strokes."]
+  expect hint_on(tab, 3) == ["Restart with swing 2, and you can finish in 4."]
+  play(tab, 1, [])
+  set_swing(tab, 2, 150, 5)
+  expect hint_on(tab, 1) == ["These swings can't finish this hole in 6 strokes. Adjust one."]
 }
 
 test "a hint and the previews are for a swing as it's being changed" {

@@ -73,6 +73,17 @@ test "the question goes when its course is left, and doesn't come back with it" 
   expect question(tab) == [] and totals(tab)[0] == "6 of 9"
 }
 
+test "the browser's Back declines the question even if the course stays the same" {
+  tab = open_with_the_43()
+  set_aim(tab, 1, 31)
+  tab.visit("/?course=1#again")
+  tab.click(back)
+  expect question(tab) != []
+  tab.back()
+  expect question(tab) == [] and tab.address() == "/?course=1"
+  expect totals(tab)[..2] == ["6 of 9", "28"] and swings(tab)[0] == "31° · 30"
+}
+
 test "the question follows what another tab does to the round and the best" {
   set_time_limit(2m)
   tab = open_with_the_43()

@@ -138,6 +138,45 @@ test "a damaged best costs no other course its best, and its text is kept" {
   expect best_line(tab) == ["Best 43"] and tab.stored(:local, "bests.replaced") == damaged
 }
 
+test "bests that can't be read at all are mentioned at each reload, until a move replaces them" {
+  tab = open_with_a_best()
+  tab.store(:local, "bests", "oops")
+  tab.reload()
+  expect notices(tab) == [bests_notice]
+  expect totals(tab) == ["6 of 9", "28", "+10"] and best_line(tab) == ["No best yet"]
+  tab.click("Dismiss")
+  tab.reload()
+  expect notices(tab) == [bests_notice]
+  set_aim(tab, 1, 32)
+  tab.reload()
+  expect notices(tab) == [] and totals(tab) == ["5 of 9", "24", "+8"]
+  expect saved_text(tab, "bests.replaced") == "oops"
+}
+
+test "two bests for one course are mentioned, and the later is read even if it's worse" {
+  tab = open_with_a_best()
+  saved = saved_text(tab, "bests")
+  entry = saved[`{"bests":[`.size..saved.size - "]}".size]
+  the_42 = entry.replace("[1,1,1,1,3]", "[2,2,2,3]")
+  tab.store(:local, "bests", saved.replace(entry, "{the_42},{entry}"))
+  tab.reload()
+  expect the_42 != entry and notices(tab) == [bests_notice] and best_line(tab) == ["Best 43"]
+}
+
+test "a damaged note of the last course opens the first, and isn't mentioned" {
+  tab = open_tab("/?course=2")
+  play(tab, 1, [1, 3, 1, 1])
+  tab.store(
+    :local,
+    "rounds",
+    saved_text(tab, "rounds").replace(`"last_played":2`, `"last_played":0`),
+  )
+  tab.visit("/")
+  expect tab.is_visible("Course 1") and notices(tab) == []
+  tab.click("Next course")
+  expect totals(tab) == ["1 of 9", "4", "+2"]
+}
+
 test "the notice fits a phone and a laptop, and covers none of the game" {
   tab = open_tab("/")
   reload_with(tab, "oops")

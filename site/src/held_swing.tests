@@ -28,6 +28,19 @@ test "starting over, or showing the solution, keeps a held swing first" {
   expect strokes(tab) == "1 1" and swings(tab)[0] == "30° · 30"
 }
 
+test "borrowing a swing keeps a held one first, and leaves that round unmarked" {
+  tab = open_tab("/")
+  play(tab, 1, [1, 1])
+  hold_turned(tab, 1, 2)
+  borrow(tab, "Borrow swing 1")
+  tab.key_up("right")
+  expect swings(tab)[0] == "51° · 29" and tab.is_visible("Round borrowed")
+  tab.click("Undo")
+  expect swings(tab)[0] == "32° · 30" and not tab.is_visible("Round borrowed")
+  tab.click("Undo")
+  expect swings(tab)[0] == "30° · 30" and strokes(tab) == "1 1"
+}
+
 test "going back to the best keeps a held swing first" {
   tab = open_with_the_43()
   set_aim(tab, 1, 31)

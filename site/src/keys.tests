@@ -1,5 +1,5 @@
 import test_tabs { css, open_tab }
-import ./player { strokes, swings, totals }
+import ./player { set_swing, strokes, swings, totals }
 
 with test_tabs
 
@@ -41,6 +41,17 @@ test "a slider that has the focus keeps its arrow keys" {
   tab = open_tab("/")
   tab.press_in("Strength", "right")
   expect swings(tab)[0] == "30° · 31"
+}
+
+test "a slider's arrows take the aim past 359°, and make no change past full strength" {
+  tab = open_tab("/")
+  set_swing(tab, 1, 359, 100)
+  tab.press_in("Aim", "right")
+  expect swings(tab)[0] == "0° · 100"
+  tab.press_in("Strength", "up")
+  expect swings(tab)[0] == "0° · 100"
+  tab.click("Undo")
+  expect swings(tab)[0] == "359° · 100"
 }
 
 test "keys do nothing behind the help" {

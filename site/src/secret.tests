@@ -16,6 +16,15 @@ test "the designer's round finishes the course in par, and Undo gives the player
   expect tab.texts(css(".wall .number")) == ["2"] and swings(tab)[0] == "30° · 30"
 }
 
+test "the last course leads on to no other" {
+  tab = open_tab("/?course=999")
+  tab.click(offer)
+  tab.click("Show the whole solution")
+  expect swings(tab) == ["199° · 74", "302° · 21", "73° · 44"]
+  expect totals(tab) == ["9 of 9", "28", "Even"]
+  expect tab.count(css(".onward")) == 0 and tab.is_disabled("Next course")
+}
+
 test "borrowing a swing changes that one alone, and keeps the lists" {
   tab = open_tab("/")
   solve_three(tab)
