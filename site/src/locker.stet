@@ -6,26 +6,27 @@ import ./best { Best }
 import ./course { CourseNumber }
 import ./designer { design }
 import ./round { Round }
-import ./saved_bests { SavedBests, loses_bests, read_bests }
-import ./saved_rounds { SavedRounds, loses_rounds, read_saved }
+import ./salvage { Save, loses_entries, read_bests, read_rounds }
+import ./saved_bests { SavedBests }
+import ./saved_rounds { SavedRounds }
 
 // The bests have a text of their own, so that no damage to one text reaches the other.
 const rounds_key = "rounds"
 const bests_key = "bests"
 
-live locker = storage.slot(rounds_key, SavedRounds {}, from_text: read_saved)
-live bests = storage.slot(bests_key, SavedBests {}, from_text: read_bests)
+live rounds_slot = storage.slot(rounds_key, SavedRounds {}, from_text: read_rounds)
+live bests_slot = storage.slot(bests_key, SavedBests {}, from_text: read_bests)
 
 // It's read once, so that playing in one tab doesn't move another to a different course.
-var default_course: CourseNumber = @locker.value.last_played
+var default_course: CourseNumber = @rounds_slot.value.last_played
 
 pub live course_number: CourseNumber = course_in_address() else @default_course
 pub live course = design(@course_number)
-pub live round = @locker.value.round(@course_number, @course)
-pub live best = @bests.value.best(@course_number, @course, @round)
+pub live round = @rounds_slot.value.round(@course_number, @course)
+pub live best = @bests_slot.value.best(@course_number, @course, @round)
 
-pub live saved_rounds = @locker.value
-pub live saved_bests = @bests.value
+pub live saved_rounds = @rounds_slot.value
+pub live saved_bests = @bests_slot.value
 
 fn course_in_address() -> CourseNumber? {
   CourseNumber.of(try (try router.query("course")).to_int())
@@ -40,28 +41,33 @@ task name_course_in_address {
 
 pub fn open_course(number: CourseNumber) { router.push("?course={number}") }
 
-// These two are so only until the next save, which replaces the damaged text.
-pub fn has_lost_rounds() -> Bool {
-  Storage.get(:local, rounds_key) is some(text) and loses_rounds(text)
+// The text that's saved under this key, if reading it loses anything.
+fn damaged_text(key: Str, kind: Save) -> Text? {
+  text = try Storage.get(:local, key)
+  if loses_entries(kind, text) { text } else { none }
 }
 
-pub var has_lost_bests = Storage.get(:local, bests_key) is some(text) and loses_bests(text)
+// These two say what the page found as it opened.
+pub var has_lost_rounds = damaged_text(rounds_key, :rounds) is not none
+pub var has_lost_bests = damaged_text(bests_key, :bests) is not none
+
+// A slot replaces its damaged text only when its value changes. A move does that to the rounds, but
+// most moves make no best, so the damage would be reported at every reload until there was one.
+var must_replace_bests = @has_lost_bests
 
 // Returns the best that the change had to beat.
 pub fn save(changed: Round) -> Best? {
   (number, played, seen) = (copy @course_number, copy @course, copy @round)
-  change = @locker.change(it => it.keep(number, played, seen, changed))
-  to_beat = @bests.change(it => it.note(number, played, change))
-  if @has_lost_bests { replace_damaged_bests() }
+  change = @rounds_slot.change(it => it.keep(number, played, seen, changed))
+  to_beat = @bests_slot.change(it => it.note(number, played, change))
+  if @must_replace_bests { replace_damaged_bests() }
   to_beat
 }
 
-// A slot writes only when its value changes, and most moves make no best. The damage would then be
-// reported at every reload, until there was a new one.
 fn replace_damaged_bests() {
-  @has_lost_bests = false
-  text = Storage.get(:local, bests_key) else return
-  if loses_bests(text) and Storage.set(:local, "{bests_key}.replaced", text) {
-    _ = Storage.set(:local, bests_key, json.encode(@bests.value))
+  @must_replace_bests = false
+  text = damaged_text(bests_key, :bests) else return
+  if Storage.set(:local, "{bests_key}.replaced", text) {
+    _ = Storage.set(:local, bests_key, json.encode(@bests_slot.value))
   }
 }

@@ -4,7 +4,7 @@ import ./locker
 import ./words
 
 pub view DamageNotice() {
-  var notice = words.damage(locker.has_lost_rounds(), locker.has_lost_bests)
+  var notice = words.damage(locker.has_lost_rounds, locker.has_lost_bests)
 
   if @notice is some(notice) {
     <div class="notice alert warning">

@@ -1,8 +1,7 @@
-// The best round on each course that a browser has saved, and how they're changed and read back.
-import json { Json, RawJson }
+// The best round on each course that a browser has saved, and how they're changed.
+import json { Json }
 import ./best { Best, better, is_no_worse }
 import ./course { Course, CourseNumber, hole_count }
-import ./entries { read_entries, read_entry }
 import ./round { Round }
 import ./route { Plan }
 import ./saved_rounds { Change, SavedRounds }
@@ -95,38 +94,4 @@ fn best_after(
 ) -> Best? {
   _ = bests.note(number, course, rounds.keep(number, course, seen, changed))
   bests.best(number, course, rounds.round(number, course))
-}
-
-// The same text, with each of its bests still to be read.
-data Parts { bests: List<RawJson> }
-Parts is Json
-
-pub fn read_bests(text: Str) -> SavedBests? { json.try_decode<SavedBests>(text) else salvage(text) }
-
-pub proof fn bests_read_back(saved: SavedBests) { claim read_bests(json.encode(saved)) == saved }
-
-// Whether reading this text gives fewer bests than it lists, or finds no list of them.
-pub fn loses_bests(text: Str) -> Bool {
-  claim if read_bests(text) is none { result }
-
-  parts = json.try_decode<Parts>(text) else return true
-  saved = read_bests(text) else return true
-  saved.bests.size < parts.bests.size
-}
-
-fn salvage(text: Str) -> SavedBests? {
-  claim (result is none) == (json.try_decode<Parts>(text) is none)
-
-  // A course that has a sound best in the text never loses it, and no best is made up.
-  claim if result is some(saved) and json.try_decode<Parts>(text) is some(parts) {
-    (every part in parts.bests {
-      if read_entry<SavedBest>(part) is some((number, _)) { saved.bests.has(number) }
-    })
-      and every number, best in saved.bests {
-        any part in parts.bests { read_entry<SavedBest>(part) == some((number, best)) }
-      }
-  }
-
-  parts = try json.try_decode<Parts>(text)
-  SavedBests { bests: read_entries<SavedBest>(parts.bests) }
 }

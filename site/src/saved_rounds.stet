@@ -1,7 +1,6 @@
-// The rounds that a browser has saved, and how they're changed and read back.
-import json { Json, RawJson }
+// The rounds that a browser has saved, and how they're changed.
+import json { Json }
 import ./course { Course, CourseNumber, hole_count }
-import ./entries { read_entries, read_entry }
 import ./round { Round }
 import ./route { Plan }
 import ./swing { SwingNumber, Swings, swing_numbers }
@@ -111,47 +110,4 @@ fn saved_by_clearing(
 ) -> Round {
   _ = rounds.keep(number, course, seen, seen.with_holes_cleared())
   rounds.round(number, course)
-}
-
-// The same text, with each of its parts still to be read.
-data Parts { rounds: List<RawJson>, last_played: RawJson? = none }
-Parts is Json
-
-pub fn read_saved(text: Str) -> SavedRounds? {
-  json.try_decode<SavedRounds>(text) else salvage(text)
-}
-
-pub proof fn reads_back(saved: SavedRounds) { claim read_saved(json.encode(saved)) == saved }
-
-// Whether reading this text gives fewer rounds than it lists, or finds no list of them.
-pub fn loses_rounds(text: Str) -> Bool {
-  claim if read_saved(text) is none { result }
-
-  parts = json.try_decode<Parts>(text) else return true
-  saved = read_saved(text) else return true
-  saved.rounds.size < parts.rounds.size
-}
-
-// Reads the parts one by one, so that a damaged part costs nothing but itself.
-fn salvage(text: Str) -> SavedRounds? {
-  claim (result is none) == (json.try_decode<Parts>(text) is none)
-
-  // A course that has a sound round in the text never loses it, and no round is made up.
-  claim if result is some(saved) and json.try_decode<Parts>(text) is some(parts) {
-    (every part in parts.rounds {
-      if read_entry<SavedRound>(part) is some((number, _)) { saved.rounds.has(number) }
-    })
-      and every number, round in saved.rounds {
-        any part in parts.rounds { read_entry<SavedRound>(part) == some((number, round)) }
-      }
-  }
-
-  parts = try json.try_decode<Parts>(text)
-  var saved = SavedRounds { rounds: read_entries<SavedRound>(parts.rounds) }
-  if parts.last_played is some(part)
-      and json.try_decode<CourseNumber>(part.text()) is some(number) {
-    saved.last_played = number
-  }
-
-  saved
 }
