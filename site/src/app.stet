@@ -14,7 +14,7 @@ import ./wall { Wall }
 // history.
 claim never uses Storage.set except [locker.save]
 claim never uses locker.save except [game.save]
-claim never uses game.save except [game.keep, game.return_to]
+claim never uses game.save except [game.make_change, game.return_to]
 
 // A round is started over, cleared or replaced by the best only once the player has said so, and
 // nothing else gets a way round that.
@@ -22,10 +22,10 @@ claim before game.start_over() { starting_over.Question.wait_for_answer returned
 claim before game.clear_holes() { starting_over.Question.wait_for_answer returned :clear_holes }
 claim before game.return_to_best() { dialog.confirm returned true }
 
-claim never uses game.keep except [
+claim never uses game.make_change except [
   game.play_swing,
   game.rewind,
-  game.keep_draft,
+  game.keep_held_swing,
   game.borrow_swing,
   game.show_designers_round,
   game.start_over,

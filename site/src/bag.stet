@@ -31,27 +31,27 @@ view Choice(number: SwingNumber) {
 
 view Sliders(swing: Swing) {
   // The swing that a pointer is sliding.
-  var held: game.Target? = none
+  var sliding: game.Target? = none
 
   fn grab(event: PointerEvent) {
-    if event.button == 0 { @held = game.target }
+    if event.button == 0 { @sliding = game.target }
   }
 
   fn slide(to: Swing) {
-    if @held is none or @held == game.target { game.try_swing(to) }
+    if @sliding is none or @sliding == game.target { game.hold_swing(to) }
   }
 
   // The browser's change event doesn't come at the end of every drag.
   fn let_go(is_kept: Bool) {
-    if @held is none { return }
-    @held = none
-    if is_kept { game.keep_draft() } else { game.drop_draft() }
+    if @sliding is none { return }
+    @sliding = none
+    if is_kept { game.keep_held_swing() } else { game.drop_held_swing() }
   }
 
   <div
     class="sliders"
     role="presentation"
-    on.change={game.keep_draft()}
+    on.change={game.keep_held_swing()}
     on.pointerup={let_go(true)}
     on.pointercancel={let_go(false)}
   >
@@ -94,5 +94,5 @@ fn step_by_arrow(event: KeyEvent, degrees: Int, strength: Int) {
   event.stop_propagation()
   if event.alt or event.ctrl or event.meta { return }
   event.prevent_default()
-  game.try_swing(game.selected_swing.nudged(sign * degrees, sign * strength))
+  game.hold_swing(game.selected_swing.nudged(sign * degrees, sign * strength))
 }

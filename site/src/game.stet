@@ -13,9 +13,12 @@ import ./timing { duration, so_far }
 
 pub var hole_index: HoleIndex = 0
 
-// The swing that the controls adjust, and what it's being changed to while a gesture is under way.
+// The swing that the controls adjust.
 pub var selected: SwingNumber = 1
-var draft: Swing? = none
+
+// What that swing is being changed to, while a drag or an arrow key holds it. It shows at once, but
+// isn't saved until it's kept.
+var held_swing: Swing? = none
 
 // A drag notes this, so that it can stop if another swing or course is chosen meanwhile.
 pub data Target { course: CourseNumber, number: SwingNumber }
@@ -29,8 +32,10 @@ pub data NewBest { best: Best, beaten: Int }
 var last_new_best: NewBest? = none
 
 pub live course = locker.course
+
+// `kept` is the round that's saved, and `round` is the one that shows, with any held swing.
 pub live kept = locker.round
-pub live round = if @draft is some(swing) { @kept.with_swing(@selected, swing) } else { @kept }
+pub live round = if @held_swing is some(swing) { @kept.with_swing(@selected, swing) } else { @kept }
 pub live card = Scorecard(@course, @round)
 pub live kept_card = Scorecard(@course, @kept)
 
@@ -61,7 +66,7 @@ tested claim @round.plans == locker.round.plans and @round.is_borrowed == locker
 
 tested claim every number in swing_numbers {
   @round.swings.get(number)
-    == if number == @selected and @draft is some(swing) {
+    == if number == @selected and @held_swing is some(swing) {
       swing
     } else {
       locker.round.swings.get(number)
@@ -78,7 +83,7 @@ task open_course {
   restart on locker.course_number
 
   motion.stop()
-  @draft = none
+  @held_swing = none
   @once_solved = Solutions()
   @last_new_best = none
   @hole_index = next_unsolved(from: 0) else 0
@@ -98,15 +103,15 @@ pub fn next_unsolved(from: Int) -> HoleIndex? {
 }
 
 // Makes a change that can be undone.
-fn keep(changed: Round) {
+fn make_change(changed: Round) {
   if changed != @kept { @histories.record(locker.course_number, @kept, changed) }
   save(changed)
 }
 
 // A swing that's still held is kept first, so that Undo gives back the round that was showing.
 fn replace_round(take other: Round) {
-  keep_draft()
-  keep(other)
+  keep_held_swing()
+  make_change(other)
 }
 
 fn save(changed: Round) {
@@ -118,7 +123,7 @@ fn save(changed: Round) {
     none
   }
 
-  @draft = none
+  @held_swing = none
 }
 
 pub fn play_swing(number: SwingNumber) {
@@ -126,7 +131,7 @@ pub fn play_swing(number: SwingNumber) {
   start = duration(@route.shots)
   var changed = copy @round
   changed.play(@course, @hole_index, number)
-  keep(changed)
+  make_change(changed)
   motion.roll_stroke(start, duration(@route.shots))
   if @card.is_complete() { replay_wall() }
 
@@ -141,7 +146,7 @@ pub fn take_back() { rewind(max(@route.shots.size - 1, 0)) }
 pub fn rewind(strokes_kept: Size) {
   var changed = copy @round
   changed.rewind(@hole_index, strokes_kept)
-  keep(changed)
+  make_change(changed)
 }
 
 pub fn go_to(index: HoleIndex) {
@@ -150,21 +155,21 @@ pub fn go_to(index: HoleIndex) {
 }
 
 pub fn select(number: SwingNumber) {
-  keep_draft()
+  keep_held_swing()
   @selected = number
 }
 
-// Replays the course with the selected swing changed, until the draft is kept or dropped.
-pub fn try_swing(swing: Swing) {
+// Replays the course with the selected swing changed, until the change is kept or dropped.
+pub fn hold_swing(swing: Swing) {
   claim never uses Storage.set
 
   motion.stop()
-  @draft = if swing == @kept.swings.get(@selected) { none } else { swing }
+  @held_swing = if swing == @kept.swings.get(@selected) { none } else { swing }
 }
 
-pub fn keep_draft() {
-  if @draft is none { return }
-  keep(@round)
+pub fn keep_held_swing() {
+  if @held_swing is none { return }
+  make_change(@round)
   replay_wall()
 }
 
@@ -172,20 +177,20 @@ fn replay_wall() {
   motion.replay_wall(@card.routes.map(each_route => duration(each_route.shots)).max() else 0.0)
 }
 
-pub fn drop_draft() {
+pub fn drop_held_swing() {
   claim never uses Storage.set
 
-  @draft = none
+  @held_swing = none
 }
 
 pub fn adjust(swing: Swing) {
-  try_swing(swing)
-  keep_draft()
+  hold_swing(swing)
+  keep_held_swing()
 }
 
 pub fn borrow_swing(number: SwingNumber) {
   select(number)
-  keep(@kept.with_loan(@course, number))
+  make_change(@kept.with_loan(@course, number))
   replay_wall()
 }
 
@@ -201,8 +206,8 @@ pub fn start_over() {
 
 // Keeping a held swing may bring in another tab's work, so the round is read only after that.
 pub fn clear_holes() {
-  keep_draft()
-  keep(@kept.with_holes_cleared())
+  keep_held_swing()
+  make_change(@kept.with_holes_cleared())
   @hole_index = 0
 }
 
@@ -212,12 +217,12 @@ pub fn return_to_best() {
 }
 
 pub fn undo_change() {
-  keep_draft()
+  keep_held_swing()
   if @histories.undo(locker.course_number, @kept) is some(earlier) { return_to(earlier) }
 }
 
 pub fn redo_change() {
-  keep_draft()
+  keep_held_swing()
   if @histories.redo(locker.course_number, @kept) is some(later) { return_to(later) }
 }
 

@@ -9,7 +9,7 @@ const slack = 4.0
 const grip_size = 14.0
 
 // Positions are in the window's pixels. The swing runs from the origin to the pointer.
-data Hold {
+data Drag {
   pointer: Int,
   target: game.Target,
   pressed: (F64, F64),
@@ -18,9 +18,9 @@ data Hold {
   has_moved: Bool = false,
 }
 
-var hold: Hold? = none
+var drag: Drag? = none
 
-pub live is_held = @hold is not none
+pub live is_dragging = @drag is not none
 
 // Something to drag, which lies over a square picture. `at` is its middle and `scale` is the length
 // of a point of strength, both as percentages of that picture. A grip is at the swing's tip, unless
@@ -34,7 +34,7 @@ pub view Grip(
   children: view(),
 ) {
   fn grab(event: PointerEvent) {
-    if event.button != 0 or @is_held { return }
+    if event.button != 0 or @is_dragging { return }
     game.select(number)
     pixels_per_strength = scale * event.width / grip_size
     swing = game.selected_swing
@@ -44,7 +44,7 @@ pub view Grip(
       swing.offset(F64(swing.strength) * pixels_per_strength)
     }
 
-    @hold = Hold {
+    @drag = Drag {
       pointer: event.id,
       target: game.target,
       pressed: (event.client_x, event.client_y),
@@ -62,39 +62,39 @@ pub view Grip(
     style.top="{at.1 - grip_size / 2.0}%"
     style.width="{grip_size}%"
     on.pointerdown={grab(event)}
-    on.pointermove={drag(event)}
-    on.pointerup={if @hold?.pointer == event.id { release() }}
-    on.pointercancel={if @hold?.pointer == event.id { cancel() }}
+    on.pointermove={follow(event)}
+    on.pointerup={if @drag?.pointer == event.id { release() }}
+    on.pointercancel={if @drag?.pointer == event.id { cancel() }}
   >
     children()
   </div>
 }
 
-fn drag(event: PointerEvent) {
-  held = @hold else return
-  if held.pointer != event.id { return }
-  if held.target != game.target { return release() }
-  moved = (event.client_x - held.pressed.0).hypot(event.client_y - held.pressed.1)
-  if moved < slack and not held.has_moved { return }
+fn follow(event: PointerEvent) {
+  current = @drag else return
+  if current.pointer != event.id { return }
+  if current.target != game.target { return release() }
+  moved = (event.client_x - current.pressed.0).hypot(event.client_y - current.pressed.1)
+  if moved < slack and not current.has_moved { return }
 
-  game.try_swing(
+  game.hold_swing(
     Swing.along(
-      (event.client_x - held.origin.0) / held.pixels_per_strength,
-      (event.client_y - held.origin.1) / held.pixels_per_strength,
+      (event.client_x - current.origin.0) / current.pixels_per_strength,
+      (event.client_y - current.origin.1) / current.pixels_per_strength,
     )
   )
-  @hold = Hold { ..held, has_moved: true }
+  @drag = Drag { ..current, has_moved: true }
 }
 
 fn release() {
-  @hold = none
-  game.keep_draft()
+  @drag = none
+  game.keep_held_swing()
 }
 
 // Puts the swing back as it was before the drag.
 pub fn cancel() {
-  @hold = none
-  game.drop_draft()
+  @drag = none
+  game.drop_held_swing()
 }
 
 // A button or a key that's let go in another window may never be reported.

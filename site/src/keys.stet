@@ -34,7 +34,7 @@ pub const commands: List<Command<Move>> = [
 var listener = shortcuts.Listener()
 
 pub fn press(event: KeyEvent) {
-  if grip.is_held {
+  if grip.is_dragging {
     if event.key == "Escape" { grip.cancel() }
     return
   }
@@ -44,8 +44,8 @@ pub fn press(event: KeyEvent) {
     :play(number) => if not event.repeat { game.play_swing(number) }
     :take_back => game.take_back()
     :next_swing => game.select(game.selected % 3 + 1)
-    :turn(degrees) => game.try_swing(game.selected_swing.nudged(degrees, 0))
-    :strengthen(amount) => game.try_swing(game.selected_swing.nudged(0, amount))
+    :turn(degrees) => game.hold_swing(game.selected_swing.nudged(degrees, 0))
+    :strengthen(amount) => game.hold_swing(game.selected_swing.nudged(0, amount))
     :walk(holes) => game.go_to((game.hole_index + holes).floor_mod(hole_count))
     :undo => game.undo_change()
     :redo => game.redo_change()
@@ -54,7 +54,7 @@ pub fn press(event: KeyEvent) {
 
 // However long an arrow key is held, it makes one change.
 pub fn release(event: KeyEvent) {
-  if is_arrow(event) and not grip.is_held { game.keep_draft() }
+  if is_arrow(event) and not grip.is_dragging { game.keep_held_swing() }
 }
 
 fn is_arrow(event: KeyEvent) -> Bool { event.key.starts_with("Arrow") }

@@ -58,7 +58,7 @@ var must_replace_bests = @has_lost_bests
 // Returns the best that the change had to beat.
 pub fn save(changed: Round) -> Best? {
   (number, played, seen) = (copy @course_number, copy @course, copy @round)
-  change = @rounds_slot.change(it => it.keep(number, played, seen, changed))
+  change = @rounds_slot.change(it => it.merge_change(number, played, seen, changed))
   to_beat = @bests_slot.change(it => it.note(number, played, change))
   if @must_replace_bests { replace_damaged_bests() }
   to_beat

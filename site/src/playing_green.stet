@@ -15,7 +15,7 @@ pub view PlayingGreen() {
   var grabbed_at: Point? = none
 
   task forget_grab {
-    run while not grip.is_held
+    run while not grip.is_dragging
 
     @grabbed_at = none
   }

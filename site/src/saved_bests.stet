@@ -92,6 +92,6 @@ fn best_after(
   seen: Round,
   changed: Round,
 ) -> Best? {
-  _ = bests.note(number, course, rounds.keep(number, course, seen, changed))
+  _ = bests.note(number, course, rounds.merge_change(number, course, seen, changed))
   bests.best(number, course, rounds.round(number, course))
 }

@@ -38,7 +38,7 @@ pub data Change { seen: Round, replaced: Round, changed: Round, saved: Round }
 
 // Saves a player's change to the round that they had `seen`. Another tab may have saved that round
 // since, and whichever swings and lists it changed stay as it left them.
-pub fn SavedRounds.keep(
+pub fn SavedRounds.merge_change(
   edit self,
   number: CourseNumber,
   course: Course,
@@ -108,6 +108,6 @@ fn saved_by_clearing(
   course: Course,
   seen: Round,
 ) -> Round {
-  _ = rounds.keep(number, course, seen, seen.with_holes_cleared())
+  _ = rounds.merge_change(number, course, seen, seen.with_holes_cleared())
   rounds.round(number, course)
 }
