@@ -108,12 +108,6 @@ fn make_change(changed: Round) {
   save(changed)
 }
 
-// A swing that's still held is kept first, so that Undo gives back the round that was showing.
-fn replace_round(take other: Round) {
-  keep_held_swing()
-  make_change(other)
-}
-
 fn save(changed: Round) {
   motion.stop()
   to_beat = locker.save(changed)
@@ -188,31 +182,39 @@ pub fn adjust(swing: Swing) {
   keep_held_swing()
 }
 
+// A swing that's still held is kept first, as a change of its own, so that one Undo gives back the
+// round that was showing. Keeping it may bring in another tab's work, so `replacement` is given the
+// round as it is after that.
+fn replace_round(replacement: fn(Round) -> Round) {
+  keep_held_swing()
+  make_change(replacement(@kept))
+}
+
 pub fn borrow_swing(number: SwingNumber) {
-  select(number)
-  make_change(@kept.with_loan(@course, number))
+  replace_round(present => present.with_loan(@course, number))
+  @selected = number
   replay_wall()
 }
 
 pub fn show_designers_round() {
-  replace_round(designers_round(@course))
+  replace_round(_ => designers_round(@course))
   replay_wall()
 }
 
 pub fn start_over() {
-  replace_round(Round())
+  replace_round(_ => Round())
   (@hole_index, @selected) = (0, 1)
 }
 
-// Keeping a held swing may bring in another tab's work, so the round is read only after that.
 pub fn clear_holes() {
-  keep_held_swing()
-  make_change(@kept.with_holes_cleared())
+  replace_round(present => present.with_holes_cleared())
   @hole_index = 0
 }
 
 pub fn return_to_best() {
-  replace_round(@best?.round else return)
+  // Keeping a held swing may make a new best, so the one that was asked about is read before that.
+  asked_about = @best?.round else return
+  replace_round(_ => asked_about)
   replay_wall()
 }
 
