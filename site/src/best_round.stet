@@ -20,21 +20,8 @@ pub view BestRound() {
 view BackToBest(number: Int) {
   var is_asking = false
 
-  task ask {
-    run while @is_asking
-    restart on game.card.solved, game.best?.total  // Another tab can change these meanwhile.
-
-    is_sure = game.best is some(best)
-      and await dialog.confirm(
-        "Go back to your best of {best.total} on course {number}?",
-        detail: "It replaces your present round. {words.at_stake(game.card.solved)}",
-        accept: "Bring it back",
-        decline: "Keep my round",
-        is_destructive: true,
-      )
-    @is_asking = false
-    if is_sure { game.return_to_best() }
-  }
+  // If another tab changes what the question says, it's asked afresh.
+  live stakes = (game.card.solved, game.best?.total)
 
   <button
     class="small"
@@ -43,4 +30,23 @@ view BackToBest(number: Int) {
   >
     "Back to my best"
   </button>
+  if @is_asking {
+    <Question key={@stakes} number={number} on.close={@is_asking = false}/>
+  }
+}
+
+// This draws nothing itself. While it's here, the page's `ConfirmDialog` shows its question.
+view Question(number: Int, on.close) {
+  task carry_out {
+    is_sure = game.best is some(best)
+      and await dialog.confirm(
+        "Go back to your best of {best.total} on course {number}?",
+        detail: "It replaces your present round. {words.at_stake(game.card.solved)}",
+        accept: "Bring it back",
+        decline: "Keep my round",
+        is_destructive: true,
+      )
+    if is_sure { game.return_to_best() }
+    await on.close()
+  }
 }

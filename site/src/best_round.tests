@@ -107,6 +107,17 @@ test "the question follows what another tab does to the round and the best" {
   expect totals(other)[1] == "42"
 }
 
+test "a question that's asked again starts with the focus on keeping the round" {
+  tab = open_with_the_43()
+  set_aim(tab, 1, 31)
+  tab.click(back)
+  tab.focus("Bring it back")
+  set_aim(open_tab("/"), 1, 32)
+  expect tab.is_focused("Keep my round")
+  tab.press("enter")
+  expect question(tab) == [] and tab.is_focused(back) and totals(tab)[0] == "5 of 9"
+}
+
 test "the question about starting over says that the best is kept" {
   tab = open_with_the_43()
   tab.click("Start this course over")

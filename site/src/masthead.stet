@@ -1,12 +1,12 @@
 // The bar along the top of the page.
-import icons { Icon }
+import icons
 import ./course { last_course }
 import ./game
 import ./help { Help }
 import ./locker
 import ./my_courses { MyCourses }
-import ./round { Round }
-import ./starting_over { Question }
+import ./starting_over { StartOver }
+import ./tool { Tool }
 
 pub view Masthead() {
   var shows_help = false
@@ -59,26 +59,4 @@ view Courses(number: Int) {
     />
   </nav>
   if @shows_list { <MyCourses on.close={@shows_list = false}/> }
-}
-
-// Each course has its own, so leaving a course withdraws the question about it.
-view StartOver(number: Int) {
-  var is_asking = false
-
-  // If another tab changes what the question says, it's asked afresh.
-  live stakes = (game.card.solved, game.best?.total, game.round.has_strokes())
-
-  <Tool
-    label="Start this course over"
-    icon={icons.eraser}
-    disabled={game.round == Round()}
-    on.click={@is_asking = true}
-  />
-  if @is_asking {
-    <Question key={@stakes} number={number} on.close={@is_asking = false}/>
-  }
-}
-
-view Tool(label: Str, icon: icons.Drawing, ...button) {
-  <button class="ghost icon" aria-label={label} data-tip={label} ...><Icon name={icon}/></button>
 }

@@ -1,9 +1,32 @@
-// The question that's asked before a course is started over.
+// Starting a course over, which asks first. This has the shape of going back to the best, in
+// best_round.stet. It differs only in having three answers, which is one more than `dialog.confirm`
+// offers, so its question draws a dialog of its own.
+import icons
 import widgets/dialog
 import ./game
+import ./round { Round }
+import ./tool { Tool }
 import ./words
 
 pub type Answer = keep_round | clear_holes | start_over
+
+// Each course has its own, so leaving a course withdraws the question about it.
+pub view StartOver(number: Int) {
+  var is_asking = false
+
+  // If another tab changes what the question says, it's asked afresh.
+  live stakes = (game.card.solved, game.best?.total, game.round.has_strokes())
+
+  <Tool
+    label="Start this course over"
+    icon={icons.eraser}
+    disabled={game.round == Round()}
+    on.click={@is_asking = true}
+  />
+  if @is_asking {
+    <Question key={@stakes} number={number} on.close={@is_asking = false}/>
+  }
+}
 
 pub view Question(number: Int, on.close) {
   var answer: Answer? = none
@@ -24,6 +47,7 @@ pub view Question(number: Int, on.close) {
     await on.close()
   }
 
+  // `dialog.confirm` does this by itself, but a dialog of our own has to be told.
   task decline_on_back_or_forward {
     await Window.wait_for(["popstate"])
     @answer = :keep_round
