@@ -6,7 +6,19 @@ pub const margin = 45.0
 pub const picture_size = 100.0 * F64(tiles_across) + 2.0 * margin
 pub const view_box = "{-margin} {-margin} {picture_size} {picture_size}"
 
+// A grip's width, as a percentage of the picture that it lies over.
+pub const grip_size = 14.0
+
+// The radius of the ball's grip, in the rules' units.
+pub const grip_radius = length_covering(picture_size * grip_size / 100.0 / 2.0)
+
 pub fn drawn(length: Int) -> F64 { F64(length) * 100.0 / F64(tile_size) }
+
+// The reverse of `drawn`, rounded up to a whole unit of the picture.
+fn length_covering(units: F64) -> Int {
+  whole = units.ceil().to_int() else panic("no picture is that large")
+  whole * tile_size / 100
+}
 
 pub fn moved_to(point: Point) -> Text { "translate({drawn(point.x)} {drawn(point.y)})" }
 

@@ -1,12 +1,10 @@
 // Dragging a swing into shape, which the dial and the ball both offer.
+import ./drawing { grip_size }
 import ./game
 import ./swing { Swing, SwingNumber }
 
 // A press that moves fewer pixels than this is a click, and changes nothing.
 const slack = 4.0
-
-// A grip's width, as a percentage of the picture that it lies over.
-const grip_size = 14.0
 
 // Positions are in the window's pixels. The swing runs from the origin to the pointer.
 data Drag {

@@ -1,15 +1,32 @@
-// Where each swing's number is drawn on the green.
+// Where each swing's number is drawn on the green. All lengths here are in the rules' units.
+import ./drawing { grip_radius }
 import ./green { Point, green_size }
 import ./swing { SwingNumber }
 
-// The radius of the ball's grip and that of a marker. Any nearer, and the grip takes its clicks.
-const crowding_distance = 9500
+pub const marker_radius = 2500
 
-// A marker's width, and a little more.
-const marker_spacing = 5600
+// Any nearer to the ball, and its grip takes a marker's clicks.
+const crowding_distance = grip_radius + marker_radius
 
-const pin_spacing = 6000
-const pin_length = 10_000
+// This leaves room for two markers' outlines, and a gap between them.
+const marker_spacing = 2 * marker_radius + 600
+
+// The pins in a row by the ball stand a little further off than they have to.
+const pin_spacing = marker_spacing + 400
+const pin_length = crowding_distance + 500
+
+// A pin has to keep clear of the three spots, the two other markers and the cup.
+const max_taken = 6
+
+// Any other pin ends in the middle of a cell of a grid. The proof that there's always room cuts the
+// green into larger squares, each of which is a block of cells.
+const squares_across = 3
+const square_count = squares_across * squares_across
+const square_size = green_size / squares_across
+const cells_across_square = 4
+const cells_across = squares_across * cells_across_square
+const cell_count = cells_across * cells_across
+const cell_size = green_size / cells_across
 
 fn is_inside(point: Point) -> Bool { 0 <= point.x <= green_size and 0 <= point.y <= green_size }
 
@@ -67,7 +84,7 @@ pub fn marker_places(ball: Point, cup: Point, spots: [Point]) -> List<Point> {
 // A spot by the ball has its pin in a row that's toward the middle of the picture, if there's room.
 // Any other pin is as short as it can be.
 fn pin_place(ball: Point, spot: Point, number: SwingNumber, taken: [Point]) -> Point {
-  proved require is_inside(ball) and taken.all(is_inside) and taken.size <= 6
+  proved require is_inside(ball) and taken.all(is_inside) and taken.size <= max_taken
   claim is_inside(result) and is_clear(result, ball, taken)
 
   in_row = Point {
@@ -79,18 +96,21 @@ fn pin_place(ball: Point, spot: Point, number: SwingNumber, taken: [Point]) -> P
   nearest_room(ball, spot, taken) else panic("so few points can't crowd the whole grid")
 }
 
-// A pin can end on any point of a grid of twelve by twelve.
+// The cells are numbered row by row, and so are the squares.
 fn grid_point(cell: Int) -> Point {
-  Point { x: 3750 + cell % 12 * 7500, y: 3750 + cell / 12 * 7500 }
+  Point {
+    x: cell % cells_across * cell_size + cell_size / 2,
+    y: cell / cells_across * cell_size + cell_size / 2,
+  }
 }
 
 fn nearest_room(ball: Point, spot: Point, taken: [Point]) -> Point? {
-  proved require is_inside(ball) and taken.all(is_inside) and taken.size <= 6
+  proved require is_inside(ball) and taken.all(is_inside) and taken.size <= max_taken
   claim result is not none
   claim if result is some(place) { is_inside(place) and is_clear(place, ball, taken) }
 
   var nearest: Point? = none
-  for cell in 0..144 {
+  for cell in 0..cell_count {
     invariant nearest is not none or cell <= clear_cell(ball, taken)
 
     place = grid_point(cell)
@@ -108,20 +128,20 @@ fn squared_distance(from: Point, to: Point) -> Int {
   (to.x - from.x).pow(2) + (to.y - from.y).pow(2)
 }
 
-// Cut the green into nine squares, each with a point of the grid deep inside it. Only something in
-// the same square can crowd that point, so it would take nine things to crowd them all.
+// Each square has a cell deep inside it, which only something in the same square can crowd. There
+// are more squares than the ball and what's taken can fill, so one of those cells is clear.
 spec fn clear_cell(ball: Point, taken: [Point]) -> Int {
-  require is_inside(ball) and taken.all(is_inside) and taken.size <= 6
-  claim 0 <= result < 144 and is_clear(grid_point(result), ball, taken)
+  require is_inside(ball) and taken.all(is_inside) and taken.size <= max_taken
+  claim 0 <= result < cell_count and is_clear(grid_point(result), ball, taken)
 
   spec filled = [square_of(ball)] + taken.map(square_of)
-  if every square in 0..9 { filled.has(square) } {
-    proof pigeonhole(range_list(0, 9), square => square, filled)
+  if every square in 0..square_count { filled.has(square) } {
+    proof pigeonhole(range_list(0, square_count), square => square, filled)
   }
 
-  spec empty = range_list(0, 9).first_where(square => not filled.has(square)) else 0
+  spec empty = range_list(0, square_count).first_where(square => not filled.has(square)) else 0
   spec place = grid_point(deep_in(empty))
-  prove 0 <= empty < 9 and not filled.has(empty)
+  prove 0 <= empty < square_count and not filled.has(empty)
   proof crowds_own_square(ball, empty)
   prove every other in taken { not place.is_within(marker_spacing, other) } by {
     prove square_of(other) != empty
@@ -132,10 +152,18 @@ spec fn clear_cell(ball: Point, taken: [Point]) -> Int {
 }
 
 proof fn crowds_own_square(point: Point, square: Int) {
-  require is_inside(point) and 0 <= square < 9
+  require is_inside(point) and 0 <= square < square_count
   claim square_of(point) == square
     or not grid_point(deep_in(square)).is_within(crowding_distance, point)
 }
 
-spec fn square_of(point: Point) -> Int { point.x / 30_000 + point.y / 30_000 * 3 }
-spec fn deep_in(square: Int) -> Int { 13 + square % 3 * 4 + square / 3 * 48 }
+spec fn square_of(point: Point) -> Int {
+  point.y / square_size * squares_across + point.x / square_size
+}
+
+// The cell that's one in from the square's top left, both across and down.
+spec fn deep_in(square: Int) -> Int {
+  column = square % squares_across * cells_across_square + 1
+  row = square / squares_across * cells_across_square + 1
+  row * cells_across + column
+}

@@ -39,7 +39,7 @@ test "a marker that's beside another plays its own swing" with test_tabs {
   expect strokes(tab) == "1"
 }
 
-fn marker(number: Int) -> Text { css(".landing.swing-{number} g > .marker") }
+fn marker(number: Int) -> Text { css(".landing.swing-{number} .marker") }
 
 fn markers_are_apart(tab: BrowserTab) -> Bool {
   [(1, 2), (1, 3), (2, 3)].all(((first, second)) => {
@@ -103,7 +103,7 @@ test "all of each marker shows, and plays its swing" with test_tabs {
   tab = open_crowded(each(130, 250, 330), each(5, 20))
 
   // Each swing has a dot where it lands, and then its number.
-  discs = tab.bounding_boxes(css(".landing .marker"))
+  discs = tab.bounding_boxes(css(".landing :is(.dot, .marker)"))
   for number in 1..=3 {
     points = points_showing(discs, 2 * number - 1)
     expect points.size == 5

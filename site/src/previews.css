@@ -10,9 +10,9 @@
 
 .landing, .halo { cursor: pointer; pointer-events: auto }
 .pin { stroke: var(--swing); stroke-width: 5; filter: drop-shadow(0 0 2px var(--ink)) }
-.marker { fill: var(--swing); stroke: var(--ink); stroke-width: 3 }
+.dot, .marker { fill: var(--swing); stroke: var(--ink); stroke-width: 3 }
 .landing text { fill: var(--ink); font-size: 31px; font-weight: 700; text-anchor: middle }
-.landing:hover .marker { stroke: white }
+.landing:hover .dot, .landing:hover .marker { stroke: white }
 .halo { fill: transparent }
 .halo:hover { fill: #fff3 }
 .drops { stroke: var(--gold); stroke-width: 7; animation: beckon 0.7s ease-in-out infinite alternate }

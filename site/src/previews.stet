@@ -2,7 +2,7 @@
 import ./drawing { drawn, margin, moved_to, trail }
 import ./game
 import ./green { Point }
-import ./markers { marker_places }
+import ./markers { marker_places, marker_radius }
 import ./shot { Shot, hit }
 import ./swing { SwingNumber, swing_numbers }
 
@@ -34,12 +34,13 @@ fn spot_of(shot: Shot) -> Point {
 view Halo(number: SwingNumber, shot: Shot, places: [Point]) {
   place = places[number - 1]
   gaps = places.map(other => drawn(other.x - place.x).hypot(drawn(other.y - place.y)))
+  gap_to_next = gaps.sorted()[1]  // The least gap is the marker's from itself.
 
   <g transform={moved_to(place)} role="presentation" on.click={game.play_swing(number)}>
     <circle
       class="halo swing-{number}"
       class.drops={shot.is_holed}
-      r={min(gaps.sorted()[1] / 2.0, margin)}
+      r={min(gap_to_next / 2.0, margin)}
     />
   </g>
 }
@@ -54,7 +55,8 @@ view Pin(number: SwingNumber, from: Point, to: Point) {
   />
 }
 
-// The number of a swing, on the spot where it would leave the ball or on a pin that leads there.
+// A dot on the spot where a swing would leave the ball, and a marker with its number. The marker
+// covers the dot, unless it stands on a pin.
 view Landing(number: SwingNumber, shot: Shot, place: Point) {
   live spot = spot_of(shot)
   live label = place.minus(@spot)
@@ -65,9 +67,9 @@ view Landing(number: SwingNumber, shot: Shot, place: Point) {
     role="presentation"
     on.click={game.play_swing(number)}
   >
-    <circle class="marker" r="9"/>
+    <circle class="dot" r="9"/>
     <g transform={moved_to(@label)}>
-      <circle class="marker" r="25"/>
+      <circle class="marker" r={drawn(marker_radius)}/>
       <text y="11">"{number}"</text>
     </g>
   </g>

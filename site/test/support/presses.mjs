@@ -3,7 +3,7 @@
 // Every part of a button, a slider or a marker is what a press there would find.
 export function coveredControls() {
   const faults = [];
-  for (const control of document.querySelectorAll("button, input, .landing g > .marker")) {
+  for (const control of document.querySelectorAll("button, input, .landing .marker")) {
     control.scrollIntoView({ block: "center", behavior: "instant" });
     const box = control.getBoundingClientRect();
     const owner = control.closest("button, input, .landing");
