@@ -12,7 +12,7 @@
   color: var(--chalk);
   font-variant-numeric: tabular-nums;
 }
-.choice:hover { background: #1d3f2e }
+.choice:hover { background: var(--rough-lit) }
 .choice b { color: var(--swing) }
 .choice span { font-size: 0.82rem }
 .choice[aria-pressed="true"] { box-shadow: 0 0 0 2px var(--swing) }
@@ -29,18 +29,3 @@ input::-moz-range-thumb { width: 18px; height: 18px; border: 0; border-radius: 5
 
 /* A high-contrast theme paints over any background but one of its own colors. */
 @media (forced-colors: active) { .sliders input { --line: CanvasText; --swing: CanvasText } }
-
-/* On a tablet, or with a large font, the controls lie in a row under the green and the wall. */
-@media (720px <= width < 1120px), (720px <= width < 64rem) {
-  .bag {
-    grid-template: "choices dial map" auto "usage dial map" auto "sliders dial map" 1fr / 1fr 13rem 1fr;
-    column-gap: 1.5rem;
-    padding-top: 1rem;
-    border-top: 1px solid var(--line);
-  }
-  .choices { grid-area: choices }
-  .usage { grid-area: usage }
-  .sliders { grid-area: sliders; align-self: start }
-  .bag :global(.dial) { grid-area: dial }
-  .bag :global(.nudge-map) { grid-area: map; align-self: start }
-}

@@ -7,7 +7,6 @@ p { margin-left: 1rem; padding-top: 0.3rem; color: var(--quiet) }
 nav { margin-left: auto; display: flex; align-items: center; font-weight: 600; white-space: nowrap }
 .name { padding-inline: 0.25rem; color: inherit; font: inherit; text-decoration: underline dotted; text-underline-offset: 0.25em }
 
-@media (width < 1120px), (width < 64rem) { p { display: none } }
 @media (width < 720px) {
   .masthead { max-width: 32rem; margin: auto; padding-top: 0.5rem }
   h1 { width: 100%; font-size: 1.4rem; text-align: center }

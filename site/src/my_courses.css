@@ -8,7 +8,7 @@ b { color: var(--gold) }
 .courses :global(th) { width: 21%; background: var(--rough) }
 .courses :global(th:nth-child(n + 3)) { width: 29% }
 .courses :global(tr) { --row-background: var(--rough) }
-.courses :global(tr:has(:hover, [aria-current])) { --row-background: #1d3f2e }
+.courses :global(tr:has(:hover, [aria-current])) { --row-background: var(--rough-lit) }
 
 /* The mark goes under the total, and the row stays as tall as it was before its figures came. */
 @media (width < 720px) {

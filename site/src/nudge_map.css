@@ -29,6 +29,6 @@ figcaption b { color: var(--chalk) }
 .holds { background: #23693f; color: var(--chalk) }
 .gains { background: #7cc47f; color: var(--ink) }
 .best { background: var(--gold) }
-.loses { background: #4a1f1c; color: #f0b4ae }
+.loses { background: var(--lost); color: #f0b4ae }
 .sinks { border-radius: 50%; box-shadow: inset 0 0 0 1.5px var(--chalk) }
 .cell[aria-current] { background: var(--swing); color: var(--ink) }

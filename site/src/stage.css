@@ -34,7 +34,6 @@ h2 small { margin-right: 0.3rem; color: var(--quiet); font: 600 0.95rem var(--fo
 .strokes { display: flex; gap: 0.25rem; margin: 0 auto 0 0; padding: 0; list-style: none }
 .strokes li { margin: 0 }
 .vacant { background: none; border: 1.5px dashed var(--line) }
-.spare { opacity: 0.4; text-decoration: line-through }
 
 @container (width < 31rem) {
   .record :global(svg) { display: none }

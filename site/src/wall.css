@@ -24,7 +24,7 @@ li { margin: 0 }
   color: var(--chalk);
   transition: background 0.2s;
 }
-.miniature:hover { background: #1d3f2e }
+.miniature:hover { background: var(--rough-lit) }
 .miniature[aria-current] { box-shadow: 0 0 0 2px var(--chalk) }
 
 .heading { display: flex; align-items: baseline; gap: 0.3rem; padding-left: 0.1rem }
@@ -32,6 +32,9 @@ li { margin: 0 }
 
 .picture { position: relative; opacity: 0.55; transition: opacity 0.2s }
 .solved .picture, .lost .picture, [aria-current] .picture { opacity: 1 }
+
+/* Keep `pointer-events: none`. The mowing stripes reach far outside the picture, and though a mask
+   hides them there, they'd take the presses that are meant for the page's controls. */
 .picture svg { display: block; width: 100%; height: auto; overflow: visible; pointer-events: none }
 .action { position: absolute; inset: 0; will-change: transform }
 
@@ -44,7 +47,6 @@ li { margin: 0 }
   font: 700 0.72rem/1rem var(--font-sans);
   text-align: center;
 }
-.spare { opacity: 0.4; text-decoration: line-through }
 
 .mark {
   position: absolute;
@@ -60,7 +62,7 @@ li { margin: 0 }
   font: 700 0.82rem/1.25rem var(--font-sans);
 }
 
-.lost, .lost:hover { background: #4a1f1c }
+.lost, .lost:hover { background: var(--lost) }
 .lost .mark { background: var(--alarm) }
 .lost .heading span { display: none }
 
