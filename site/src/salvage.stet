@@ -33,7 +33,8 @@ pub fn read_bests(text: Str) -> SavedBests? {
   }
 
   if json.try_decode<SavedBests>(text) is some(sound) { return sound }
-  SavedBests { bests: salvage<SavedBest>(try entries_in(:bests, text)) }
+  unread = try json.try_decode<UnreadBests>(text)
+  SavedBests { bests: salvage<SavedBest>(unread.bests) }
 }
 
 pub proof fn saves_read_back(rounds: SavedRounds, bests: SavedBests) {
