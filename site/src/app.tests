@@ -1,7 +1,7 @@
 import test_tabs { BrowserTab, css, open_tab }
 import ./player {
   let_ball_stop, miniature, open_with_the_43, play, set_swing, solve_three, standing, strokes,
-  totals,
+  swings, totals,
 }
 
 with test_tabs
@@ -13,6 +13,19 @@ test "a hole is played by choosing swings, and takes no more once it's solved" {
   expect strokes(tab) == "1 1 2 2"
   expect tab.is_visible("In the cup in 4: a double bogey.")
   expect tab.is_disabled("Play swing 1") and tab.count(css(".preview")) == 0
+}
+
+test "README.md's example runs as it's shown" {
+  tab = open_tab("/?course=1")
+  for key in ["1", "1", "2", "2"] { tab.press(key) }
+  let_ball_stop()
+  expect tab.is_visible("In the cup in 4: a double bogey.") and totals(tab)[..2] == ["1 of 9", "4"]
+  tab.click(css(".choice b", text: "Swing 1"))
+  for _ in 0..2 { tab.press("right") }
+  expect swings(tab)[0] == "32° · 30" and totals(tab)[..2] == ["0 of 9", "0"]
+  expect tab.is_visible("Lost hole 1, with 0 still solved.")
+  tab.click("Undo")
+  expect swings(tab)[0] == "31° · 30" and totals(tab)[..2] == ["1 of 9", "4"]
 }
 
 test "each hole is judged by its own par" {
