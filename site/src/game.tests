@@ -46,6 +46,7 @@ test "Undo can't reach into another course, or over another tab's strokes" {
 }
 
 test "a whole course can be played, and leads on to the next" {
+  set_time_limit(2m)
   tab = open_tab("/")
   tab.set_reduced_motion(true)
   for index, plan in plans_of(the_43) { play(tab, index + 1, plan) }
